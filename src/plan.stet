@@ -1,0 +1,32 @@
+// What the production lead asks for: the bakery's equipment, and the batches to make with it.
+
+// This is far beyond any bakery, and is only here to keep the arithmetic from overflowing.
+pub const max_number = 1_000_000
+
+pub type Whole = Int where 0 <= it <= max_number
+pub type Positive = Int where 1 <= it <= max_number
+pub type Slowdown = Int where 2 <= it <= max_number
+
+// The proof, the tolerance and the bake are in minutes.
+pub data Dough {
+  name: Text,
+  proof: Positive,
+  tolerance: Whole,
+  bake: Positive,
+  temperature: Positive,
+}
+
+pub data Deck { name: Text, temperature: Positive }
+
+// It takes `slowdown` minutes in the cooler to proof as much as in one minute outside it.
+pub data Cooler { places: Positive, slowdown: Slowdown }
+
+// `mix` is the minute at which the lead would like to mix it.
+pub data Batch { name: Text, dough: Dough, mix: Size }
+
+pub data Plan { decks: List<Deck>, carts: Positive, cooler: Cooler?, batches: List<Batch> }
+  where batches.all(batch => has_deck_for(decks, batch.dough))
+
+pub fn has_deck_for(decks: [Deck], dough: Dough) -> Bool {
+  decks.any(deck => deck.temperature == dough.temperature)
+}

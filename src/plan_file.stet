@@ -1,0 +1,113 @@
+// Reads a plan from its text. README.md describes the format.
+import ./day_time
+import ./plan { Batch, Cooler, Deck, Dough, Plan, Positive, Slowdown, Whole }
+
+// `line` is none for a mistake in the plan as a whole.
+pub data Mistake { line: Int?, message: Text }
+
+data BadLine { message: Text }
+
+// A batch may name a dough or need a deck that comes later, so it's resolved after the last line.
+data BatchLine { line: Int, dough: Text, mix: Size }
+
+type Draft {
+  decks: Map<Text, Deck> = Map(),
+  doughs: Map<Text, Dough> = Map(),
+  batches: Map<Text, BatchLine> = Map(),
+  carts: Positive? = none,
+  cooler: Cooler? = none,
+}
+
+pub fn parse(text: Str) -> Plan {
+  var draft = Draft {}
+  for index, line in text.trim_prefix("\u{feff}").lines() {
+    (content, _comment) = line.cut('#')
+    draft.add(index + 1, content.words().list()) catch e {
+      fail Mistake { line: index + 1, message: e.message }
+    }
+  }
+
+  draft.finish()
+}
+
+fn Draft.add(edit self, line: Int, words: [Str]) {
+  if words.any(word => word.char_list().any(c => c.is_unsafe_to_print())) {
+    fail BadLine { message: "the line has a control character" }
+  }
+
+  match words {
+    [] => {}
+    ["deck", name, "at", temperature] => {
+      refuse_repeat(@decks.has(name), "deck {name}")
+      @decks[name] = Deck { name, temperature: number("the temperature", temperature, 1) }
+    }
+    ["carts", count] => {
+      refuse_repeat(@carts is not none, "the number of carts")
+      @carts = number("the number of carts", count, 1)
+    }
+    ["cooler", "holds", places, "slows", slowdown] => {
+      refuse_repeat(@cooler is not none, "the cooler")
+      @cooler = Cooler {
+        places: number("what the cooler holds", places, 1),
+        slowdown: number("how much the cooler slows", slowdown, 2),
+      }
+    }
+    ["dough", name, "proof", proof, "tolerance", tolerance, "bake", bake, "at", temperature] => {
+      refuse_repeat(@doughs.has(name), "dough {name}")
+      @doughs[name] = Dough {
+        name,
+        proof: number("the proof", proof, 1),
+        tolerance: number("the tolerance", tolerance, 0),
+        bake: number("the bake", bake, 1),
+        temperature: number("the temperature", temperature, 1),
+      }
+    }
+    ["batch", name, "of", dough, "mix", at] => {
+      refuse_repeat(@batches.has(name), "batch {name}")
+      mix = day_time.parse(at)
+        else fail BadLine { message: "expected a time such as 04:30 or 01:30+1, but found {at}" }
+      @batches[name] = BatchLine { line, dough, mix }
+    }
+    [keyword, ..] => fail BadLine { message: "expected {form_of(keyword)}" }
+  }
+}
+
+table form_of(keyword: Str) -> Str {
+  "deck"   => "deck NAME at DEGREES"
+  "carts"  => "carts COUNT"
+  "cooler" => "cooler holds BATCHES slows TIMES"
+  "dough"  => "dough NAME proof MINUTES tolerance MINUTES bake MINUTES at DEGREES"
+  "batch"  => "batch NAME of DOUGH mix HH:MM"
+  else     => "a line that begins with deck, carts, cooler, dough or batch"
+}
+
+fn refuse_repeat(is_repeat: Bool, what: Str) {
+  if is_repeat { fail BadLine { message: "{what} is given twice" } }
+}
+
+fn number(what: Str, word: Str, least: Whole) -> Whole {
+  claim if succeeds { result >= least }
+
+  if word.to_int() is some(n) and least <= n <= plan.max_number { return n }
+  fail BadLine {
+    message: "{what} has to be a whole number from {least} to {plan.max_number}, but is {word}",
+  }
+}
+
+fn Draft.finish(self) -> Plan {
+  decks = @decks.values()
+  var batches = List<Batch>()
+  for name, entry in @batches {
+    dough = @doughs.get(entry.dough)
+      else fail Mistake { line: entry.line, message: "there's no dough named {entry.dough}" }
+    if not plan.has_deck_for(decks, dough) {
+      message = "{dough.name} bakes at {dough.temperature}, and no deck is set to that"
+      fail Mistake { line: entry.line, message }
+    }
+
+    batches.push(Batch { name, dough, mix: entry.mix })
+  }
+
+  carts = @carts else fail Mistake { line: none, message: "expected a line such as: carts 2" }
+  Plan { decks, carts, cooler: @cooler, batches }
+}

@@ -1,0 +1,54 @@
+const bakery = """
+  deck top at 230
+  carts 2
+  dough rye proof 60 tolerance 10 bake 40 at 230
+  """
+
+test "lines come in any order, with comments, blank lines and Windows line ends" {
+  text = "\u{feff}batch a of rye mix 4:30  # early\r\n\r\ncooler holds 3 slows 4\r\n{bakery}"
+  rye = Dough { name: "rye", proof: 60, tolerance: 10, bake: 40, temperature: 230 }
+  expect parse(text) == Plan {
+    decks: [Deck { name: "top", temperature: 230 }],
+    carts: 2,
+    cooler: Cooler { places: 3, slowdown: 4 },
+    batches: [Batch { name: "a", dough: rye, mix: 270 }],
+  }
+}
+
+// Returns the complaint about these lines, which follow the three lines of `bakery`.
+fn complaint(lines: Str) -> Text {
+  _ = parse("{bakery}\n{lines}") catch e { return "{e.line else 0}: {e.message}" }
+  "accepted"
+}
+
+test complaint {
+  "oven top"                                       => "4: expected a line that begins with deck, carts, cooler, dough or batch"
+  "deck low 230"                                   => "4: expected deck NAME at DEGREES"
+  "deck top at 200"                                => "4: deck top is given twice"
+  "carts 3"                                        => "4: the number of carts is given twice"
+  "cooler holds 1 slows 2\ncooler holds 1 slows 2" => "5: the cooler is given twice"
+  "dough rye proof 1 tolerance 0 bake 1 at 1"      => "4: dough rye is given twice"
+  "batch a of rye mix 4:00\nbatch a of rye mix 5:00" => "5: batch a is given twice"
+  "batch a of rye mix noon"                        => "4: expected a time such as 04:30 or 01:30+1, but found noon"
+  "batch a of spelt mix 4:00"                      => "4: there's no dough named spelt"
+  "batch a\u{1b}[2J of rye mix 4:00"               => "4: the line has a control character"
+}
+
+test "a number outside its range is refused" {
+  expect complaint("cooler holds 1 slows 1")
+    == "4: how much the cooler slows has to be a whole number from 2 to 1000000, but is 1"
+  bad = each("0", "-5", "1.5", "1000001", "99999999999999999999")
+  expect complaint("dough bun proof {bad} tolerance 0 bake 1 at 230")
+    == "4: the proof has to be a whole number from 1 to 1000000, but is {bad}"
+}
+
+test "a dough needs a deck at its temperature only if there's a batch of it" {
+  bun = "dough bun proof 30 tolerance 0 bake 10 at 180"
+  expect complaint(bun) == "accepted"
+  expect complaint("{bun}\nbatch a of bun mix 4:00")
+    == "5: bun bakes at 180, and no deck is set to that"
+}
+
+test "a plan has to say how many carts there are" {
+  expect parse("") fails Mistake { line: none, .. }
+}
