@@ -1,5 +1,5 @@
 // Generates small, crowded plans for the tests.
-import ./plan { Batch, Deck, Dough, Plan }
+import ./plan { Batch, Cooler, Deck, Dough, Plan }
 
 type Few = Int where 1 <= it <= 3
 type Brief = Int where 1 <= it <= 8
@@ -8,7 +8,7 @@ type Orders = List<Order> where it.size <= 12
 
 data Order { mix: Brief, proof: Brief, tolerance: Tolerance, bake: Brief, is_hot: Bool }
 
-pub data Sample { hot_decks: Few, carts: Few, orders: Orders }
+pub data Sample { hot_decks: Few, carts: Few, cooler: (Few, Few)?, orders: Orders }
 
 pub fn Sample.to_plan(self) -> Plan {
   var decks: List<Deck> = [Deck { name: "mild", temperature: 180 }], batches = List<Batch>()
@@ -25,5 +25,6 @@ pub fn Sample.to_plan(self) -> Plan {
     batches.push(Batch { name: "batch{i}", dough, mix: order.mix })
   }
 
-  Plan { decks, carts: @carts, cooler: none, batches }
+  cooler = @cooler.map(((places, extra)) => Cooler { places, slowdown: 1 + extra })
+  Plan { decks, carts: @carts, cooler, batches }
 }

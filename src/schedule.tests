@@ -12,7 +12,8 @@ const doughs = """
 fn summary(lines: Str) -> List<Text> {
   book_day(plan_file.parse("{doughs}\n{lines.replace(";", "\n")}")).map(booking => {
     times = "{day_time.format(booking.mix)}-{day_time.format(booking.load)}"
-    "{booking.batch.name} {times} deck {booking.deck} cart {booking.cart}"
+    cooled = booking.stay.map(stay => " cooled from {day_time.format(stay.start)}") else ""
+    "{booking.batch.name} {times} deck {booking.deck} cart {booking.cart}{cooled}"
   })
 }
 
@@ -36,6 +37,22 @@ test "a free deck is no use without a cart" {
     == ["b 04:00-05:00 deck 1 cart 0", "a 04:00-05:00 deck 0 cart 1"]
   expect summary("carts 1; {rest}")
     == ["b 04:00-05:00 deck 1 cart 0", "a 04:30-05:30 deck 0 cart 0"]
+}
+
+const three_ryes = "batch a of rye mix 4:00; batch b of rye mix 4:00; batch c of rye mix 4:00"
+
+test "the cooler is used before a mix is pushed back, as far as it has room" {
+  expect summary("{one_deck}; cooler holds 2 slows 4; {three_ryes}")[1..] == [
+    "b 04:00-05:40 deck 0 cart 0 cooled from 05:00",
+    "c 04:00-06:20 deck 0 cart 0 cooled from 04:46",
+  ]
+  expect summary("{one_deck}; cooler holds 1 slows 4; {three_ryes}")[1..]
+    == ["b 04:00-05:40 deck 0 cart 0 cooled from 05:00", "c 05:20-06:20 deck 0 cart 0"]
+}
+
+test "a batch that would overproof even in the cooler is pushed back" {
+  expect summary("{one_deck}; cooler holds 9 slows 2; {three_ryes}; batch d of rye mix 4:00")[2..]
+    == ["c 04:00-06:20 deck 0 cart 0 cooled from 04:00", "d 06:00-07:00 deck 0 cart 0"]
 }
 
 // The rest of this file checks a schedule minute by minute, from the spec's words.
@@ -63,6 +80,38 @@ fn could_load(day: Plan, others: [Booking], dough: Dough, load: Int) -> Bool {
   false
 }
 
+fn cools_at(booking: Booking, minute: Int) -> Bool {
+  booking.stay is some(stay) and stay.start <= minute < booking.load
+}
+
+// Whether the proof is right at `load`, for a batch that's in the cooler from `cooled_from`.
+fn is_proofed(day: Plan, dough: Dough, mix: Int, cooled_from: Int, load: Int) -> Bool {
+  parts_per_minute = day.cooler?.slowdown else 1
+  var parts = 0
+  for minute in mix..load {
+    parts += if minute < cooled_from { parts_per_minute } else { 1 }
+  }
+
+  dough.proof * parts_per_minute <= parts <= (dough.proof + dough.tolerance) * parts_per_minute
+}
+
+// Whether a place that `others` left free could have kept the batch until its load.
+fn could_cool(day: Plan, others: [Booking], booking: Booking) -> Bool {
+  cooler = day.cooler else return false
+  var taken = Set<Int>()
+  for start in reverse booking.batch.mix..booking.load {
+    for other in others {
+      if other.stay is some(stay) and cools_at(other, start) { taken.add(stay.place) }
+    }
+
+    if is_proofed(day, booking.batch.dough, booking.batch.mix, start, booking.load) {
+      return taken.size < cooler.places
+    }
+  }
+
+  false
+}
+
 test "each batch is loaded, properly proofed, as soon as a deck and a cart are free" (
   sample: Sample,
 ) {
@@ -74,7 +123,13 @@ test "each batch is loaded, properly proofed, as soon as a deck and a cart are f
   for i, booking in bookings {
     dough = booking.batch.dough
     expect day.decks[booking.deck].temperature == dough.temperature and booking.cart < day.carts
-    expect dough.proof <= booking.load - booking.mix <= dough.proof + dough.tolerance
+    cooled_from = booking.stay?.start else booking.load
+    expect cooled_from >= booking.mix
+    expect is_proofed(day, dough, booking.mix, cooled_from, booking.load)
+    for minute in cooled_from..booking.load {
+      expect bookings.count(other => cools_at(other, minute)) <= (day.cooler?.places else 0)
+    }
+
     for minute in booking.load..booking.load + dough.bake {
       baking = bookings.filter(other => bakes_at(other, minute))
       expect baking.count(other => other.deck == booking.deck or other.cart == booking.cart) == 1
@@ -83,6 +138,9 @@ test "each batch is loaded, properly proofed, as soon as a deck and a cart are f
     ready = booking.batch.mix + dough.proof
     for load in ready..booking.load { expect not could_load(day, bookings[..i], dough, load) }
     expect booking.mix >= booking.batch.mix
-    expect (booking.mix > booking.batch.mix) == (booking.load > ready + dough.tolerance)
+    is_late = booking.load > ready + dough.tolerance
+    fits_cooler = could_cool(day, bookings[..i], booking)
+    expect (booking.stay is not none) == (is_late and fits_cooler)
+    expect (booking.mix > booking.batch.mix) == (is_late and not fits_cooler)
   }
 }

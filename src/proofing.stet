@@ -1,0 +1,39 @@
+// How far a batch's proof has run, and how long in the cooler would keep it from overproofing.
+import ./plan { Dough, Positive, Slowdown }
+
+// A batch's minutes outside the cooler and inside it, where it proofs `slowdown` times as slowly.
+pub data Progress { warm: Int, cooled: Int = 0, slowdown: Positive = 1 }
+  where warm >= 0 and cooled >= 0
+
+// The proof has run at least the dough's minimum, and at most that plus its tolerance. Both sides
+// are multiplied by `slowdown`, so that nothing is rounded.
+pub spec fn is_within_tolerance(dough: Dough, warm: Int, cooled: Int, slowdown: Int) -> Bool {
+  dough.proof * slowdown <= warm * slowdown + cooled <= (dough.proof + dough.tolerance) * slowdown
+}
+
+pub fn Progress.whole_minutes(self) -> Int { @warm + @cooled / @slowdown }
+
+pub fn Progress.can_load(self, dough: Dough) -> Bool {
+  claim result == is_within_tolerance(dough, @warm, @cooled, @slowdown)
+
+  rounded_up = @warm + @cooled.ceil_div(@slowdown)
+  dough.proof <= @whole_minutes() and rounded_up <= dough.proof + dough.tolerance
+}
+
+// Returns the fewest minutes in the cooler that let a batch be loaded `wait` minutes after it's
+// mixed, or none if no stay does.
+pub fn shortest_stay(dough: Dough, wait: Int, slowdown: Slowdown) -> Int? {
+  require wait > dough.proof + dough.tolerance
+  claim if result is some(stay) {
+    0 < stay <= wait and is_within_tolerance(dough, wait - stay, stay, slowdown)
+  }
+
+  // Every `slowdown` minutes in the cooler save all but one of those minutes.
+  excess = wait - (dough.proof + dough.tolerance)
+  stay = excess + excess.ceil_div(slowdown - 1)
+  if stay > wait { return none }
+
+  // With no tolerance, the stay that avoids overproofing may leave the batch just underproofed.
+  progress = Progress { warm: wait - stay, cooled: stay, slowdown }
+  if progress.can_load(dough) { stay } else { none }
+}
