@@ -1,0 +1,113 @@
+import sim
+import ./equipment { Kind }
+import ./plan_file
+import ./sample_plans { Sample }
+
+// Stands in for the stations. Unlike a real one, each keeps every batch that it's given, so a
+// second batch would show up here.
+shared type Floor { kinds: List<Kind>, batches: List<List<Int>> }
+
+Floor is Stations {
+  fn kind(self, key: Int) -> Kind { @kinds[key] }
+  fn holder(self, key: Int) -> Int? { @batches[key].first() }
+  fn hold(edit self, key: Int, batch: Int) { @batches[key].push(batch) }
+  fn vacate(edit self, key: Int) { @batches[key].remove(0) }
+}
+
+fn floor_of(day: Plan) -> Floor {
+  kinds = day.decks.map(deck => Kind.deck(deck.temperature)) + List.filled(day.carts, Kind.cart)
+  Floor { kinds, batches: List.filled(kinds.size, []) }
+}
+
+fn follows_rules(kinds: [Kind], batches: [List<Int>], bookings: [Booking]) -> Bool {
+  var on_decks = List<Int>(), on_carts = List<Int>()
+  for key, held in batches {
+    if held.size > 1 { return false }
+    batch = held.first() else continue
+    match kinds[key] {
+      :cart => on_carts.push(batch)
+      :deck(setting) if setting == bookings[batch].batch.dough.temperature => on_decks.push(batch)
+      :deck(_) => return false
+    }
+  }
+
+  on_decks.sorted() == on_carts.sorted()
+}
+
+// Runs the day in many orders of its tasks, and checks the rules at every step.
+fn check_day(day: Plan) {
+  bookings = schedule.book_day(day)
+  var events = List<Event>()
+  Stations.reset(day)
+  always(
+    () => follows_rules(Stations.kinds, Stations.batches, bookings),
+    () => {
+      simulate(only: [], () => run_day(day, bookings, latest => {
+        for event in latest.filter(event => event.step is :done) {
+          expect Stations.batches.all(held => not held.has(event.batch))
+        }
+
+        events.extend(latest)
+      }))
+    },
+  )
+
+  // So the timeline is the same in every order.
+  expect events.map(event => event.minute).is_sorted()
+  for batch, booking in bookings {
+    own = events.filter(event => event.batch == batch)
+    expect own.map(event => (event.minute, event.step)) == expected_steps(booking)
+  }
+}
+
+fn expected_steps(booking: Booking) -> List<(Int, Step)> {
+  var steps = List<(Int, Step)>(), progress = Progress { warm: booking.load - booking.mix }
+  if booking.mix != booking.batch.mix { steps.push((booking.batch.mix, :pushed_back)) }
+  steps.push((booking.mix, :mixed))
+  if booking.stay is some(stay) {
+    steps.push((stay.start, :cooled))
+    warm = stay.start - booking.mix
+    progress = Progress { warm, cooled: booking.load - stay.start, slowdown: stay.slowdown }
+  }
+
+  unload = booking.load + booking.batch.dough.bake
+  steps + [(booking.load, :loaded(progress)), (unload, :unloaded), (unload, :done)]
+}
+
+with Stations = Floor { kinds: [], batches: [] }
+
+fn Floor.reset(edit self, day: Plan) { self = floor_of(day) }
+
+// Decks and carts change hands several times in one minute, and not in the same pairs.
+const rush = plan_file.parse("""
+  deck top at 230
+  deck middle at 230
+  deck low at 180
+  carts 2
+  cooler holds 1 slows 4
+  dough rye proof 60 tolerance 10 bake 30 at 230
+  dough pie proof 60 tolerance 0 bake 30 at 180
+  batch a of rye mix 04:00
+  batch b of rye mix 04:00
+  batch c of rye mix 04:00
+  batch d of pie mix 04:00
+  batch e of pie mix 04:00
+  batch f of rye mix 04:30
+  """)
+
+test "in a rush, no deck or cart ever has two batches, whichever task runs first" {
+  check_day(rush)
+}
+
+test "nor on any other day" (sample: Sample) { check_day(sample.to_plan()) }
+
+data Deaf {}
+
+test "a day that's cut short leaves nothing claimed" {
+  Stations.reset(rush)
+  expect run_day(rush, schedule.book_day(rush), latest => {
+    if latest.any(event => event.step is :loaded(_)) { fail Deaf {} }
+  }) fails Deaf {}
+
+  expect Stations.hold.calls.size == 4 and Stations.batches.all(held => held.is_empty())
+}
