@@ -1,21 +1,49 @@
 // These tests run the real main on a simulated machine.
 import server/scenarios { CommandResult, run_command }
 
-const small_plan = """
+const morning_plan: [u8] = embed "../examples/morning.plan"
+const morning_timeline: [u8] = embed "../examples/morning.timeline"
+
+const bakery = """
   deck top at 230
   carts 1
   dough rye proof 60 tolerance 10 bake 40 at 230
-  batch a of rye mix 04:00
   """
 
 fn with_tool(scene: fn()) {
-  scenarios.run(main, autostart: false, files: [("plan", small_plan)], scene)
+  scenarios.run(main, autostart: false, files: [("plan", morning_plan)], scene)
 }
 
 test "a plan is read from a file or from standard input" with scenarios {
+  expected = CommandResult { stdout: morning_timeline.utf8_lossy() }
   with_tool(() => {
-    expect run_command("plan") == CommandResult { stdout: "1 batch\n" }
-    expect run_command("-", input: small_plan) == CommandResult { stdout: "1 batch\n" }
+    expect run_command("plan") == expected
+    expect run_command("-", input: morning_plan) == expected
+  })
+}
+
+test "a night shift runs past midnight, and its columns line up" with scenarios {
+  with_tool(() => {
+    plan = "{bakery}\nbatch crème of rye mix 22:30\nbatch b of rye mix 00:15+1"
+    expect run_command("-", input: plan).stdout == """
+      22:30    crème  mix rye
+      23:30    crème  load deck top (230°) with cart 1, proofed 60 min
+      00:10+1  crème  unload deck top, release cart 1
+      00:10+1  crème  done
+      00:15+1  b      mix rye
+      01:15+1  b      load deck top (230°) with cart 1, proofed 60 min
+      01:55+1  b      unload deck top, release cart 1
+      01:55+1  b      done
+
+      2 batches done by 01:55+1: 0 cooled, 0 pushed back.
+
+      """
+  })
+}
+
+test "a day may have no batches" with scenarios {
+  with_tool(() => {
+    expect run_command("-", input: bakery) == CommandResult { stdout: "No batches today.\n" }
   })
 }
 

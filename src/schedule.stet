@@ -10,6 +10,10 @@ pub data Stay { place: Size, start: Int, slowdown: Slowdown }
 // `deck` is an index into the plan's decks, and `cart` counts from 0.
 pub data Booking { batch: Batch, mix: Int, stay: Stay?, load: Int, deck: Size, cart: Size }
 
+pub fn Booking.is_pushed_back(self) -> Bool { @mix > @batch.mix }
+
+pub fn Booking.unload(self) -> Int { @load + @batch.dough.bake }
+
 // Books every batch. The one whose tolerance would run out first gets the first choice.
 pub fn book_day(day: Plan) -> List<Booking> {
   var decks = List.filled(day.decks.size, Calendar()), carts = List.filled(day.carts, Calendar())

@@ -25,7 +25,7 @@ pub fn run_day<E>(day: Plan, bookings: [Booking], announce: fn([Event]) fails E)
 
 fn run_batch(day: Plan, batch: Size, booking: Booking) {
   dough = booking.batch.dough
-  if booking.mix > booking.batch.mix {
+  if booking.is_pushed_back() {
     shift_clock.wait_until(batch, booking.batch.mix)
     record(batch, :pushed_back)
   }

@@ -6,6 +6,10 @@ import tasks
 // The task was canceled while it waited.
 pub data Stopped {}
 
+pub Stopped is Shown {
+  fn text(self) -> LogLine { "the day was interrupted" }
+}
+
 const all_waiting = tasks.Notify.new()
 const alarm_rang = tasks.Notify.new()
 

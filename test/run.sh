@@ -24,7 +24,14 @@ carts 1
 dough rye proof 60 tolerance 10 bake 40 at 230
 batch a of rye mix 04:00
 END
-echo '1 batch' > expected
+cat > expected <<'END'
+04:00  a  mix rye
+05:00  a  load deck top (230°) with cart 1, proofed 60 min
+05:40  a  unload deck top, release cart 1
+05:40  a  done
+
+1 batch done by 05:40: 0 cooled, 0 pushed back.
+END
 expect_exit 0 "$PROGRAM" plan
 diff expected out
 
