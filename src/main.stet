@@ -1,4 +1,4 @@
-// sequencer PLAN
+// sequencer PLAN [--minute DURATION]
 import cli
 import io
 import system
@@ -11,19 +11,30 @@ import ./timeline
 
 // Sequences a bakery's batches through proofing and baking, and writes the day's timeline.
 data Options {
-  plan: cli.FileOrDash,  // the day's plan, or - for standard input
+  plan: cli.FileOrDash,   // the day's plan, or - for standard input
+  minute: MinuteLength?,  // call out each step as it falls due, with a minute lasting this long
 }
 
-Options is cli.Cli { plan as "PLAN" }
+Options is cli.Cli { plan as "PLAN", minute as "--minute DURATION" }
 
-fn write_timeline(day: Plan, add: fn([u8]) fails io.Error) {
+type MinuteLength = Duration where it > 0s, "has to be longer than 0s"
+
+fn write_timeline(day: Plan, minute_length: Duration, add: fn([u8]) fails io.Error) {
   bookings = schedule.book_day(day)
   sheet = timeline.new(day, bookings)
   with Stations = equipment.stations(day) {
-    sequencer.run_day(day, bookings, events => add(sheet.lines(events)))
+    sequencer.run_day(day, bookings, minute_length, events => add(sheet.lines(events)))
   }
 
   add(sheet.summary())
+}
+
+fn run(options: Options, day: Plan) {
+  if options.minute is some(length) {
+    write_timeline(day, length, lines => io.write_stdout(lines))
+  } else {
+    io.with_stdout(add => write_timeline(day, 0s, add))
+  }
 }
 
 fn report(exit_code: u8, message: Str) -> u8 {
@@ -38,9 +49,7 @@ fn main() -> u8 {
     return report(1, if e.line is some(line) { "line {line}: {e.message}" } else { e.message })
   }
 
-  io.with_stdout(add => write_timeline(day, add)) catch e {
-    return report(3, "the timeline is incomplete: {e}")
-  }
+  run(options, day) catch e { return report(3, "the timeline is incomplete: {e}") }
 
   0
 }

@@ -1,5 +1,5 @@
 // These tests run the real main on a simulated machine.
-import server/scenarios { CommandResult, run_command }
+import server/scenarios { CommandResult, run_command, start_command, wait }
 
 const morning_plan: [u8] = embed "../examples/morning.plan"
 const morning_timeline: [u8] = embed "../examples/morning.timeline"
@@ -57,5 +57,31 @@ test "a mistake in the plan exits with 1, and a plan that can't be read with 2" 
       == CommandResult { exit_code: 1, stderr: "sequencer: the plan isn't UTF-8 text\n" }
     expect run_command("x")
       == CommandResult { exit_code: 2, stderr: "sequencer: \"x\": no such file or folder\n" }
+  })
+}
+
+test "--minute calls out each step when it's due, and ends with the same timeline" with scenarios {
+  with_tool(() => {
+    process = start_command("plan --minute 1m")
+    wait(59m + 50s)
+    expect process.stdout().ends_with("04:50  baguette-3  mix baguette\n")
+    wait(20s)
+    expect process.stdout().ends_with("with cart 1, proofed 60 min\n")
+    wait(119m)
+    expect process.exit_code() is none
+    expect process.wait_for_exit(1m) == 0 and process.stdout().bytes == morning_timeline
+  })
+}
+
+test "--minute needs some length" with scenarios {
+  with_tool(() => { expect run_command("plan --minute 0s").exit_code == 2 })
+}
+
+test "a day that nobody is reading any more stops at its next step" with scenarios {
+  with_tool(() => {
+    process = start_command("plan --minute 1m")
+    wait(62m)
+    process.close_output()
+    expect process.wait_for_exit(4m) == 3
   })
 }

@@ -2,18 +2,29 @@
 import tasks
 import ./equipment { Hold, Stations }
 import ./journal { Event, Journal, Step }
+import ./pace
 import ./plan { Plan }
 import ./proofing { Progress }
 import ./schedule { Booking }
 import ./shift_clock { ShiftClock }
 
-// Passes `announce` the events of each minute in which something happens, in order. The caller
-// provides Stations, from `equipment.stations(day)`.
-pub fn run_day<E>(day: Plan, bookings: [Booking], announce: fn([Event]) fails E) {
+// Passes `announce` the events of each minute in which something happens, in order. A minute at the
+// bakery lasts `minute_length` in real time. The caller provides Stations, from
+// `equipment.stations(day)`.
+pub fn run_day<E>(
+  day: Plan,
+  bookings: [Booking],
+  minute_length: Duration,
+  announce: fn([Event]) fails E,
+) {
   first_mix = bookings.map(booking => booking.batch.mix).min() else return
+  real_time = pace.start(minute_length, first_mix)
   with ShiftClock = shift_clock.new(first_mix, bookings.size), Journal = journal.new() {
     _ = tasks.all(
-      () => shift_clock.run(_ => announce(Journal.take_all())),
+      () => shift_clock.run(next_minute => {
+        announce(Journal.take_all())
+        real_time.wait_for(next_minute)
+      }),
       () => tasks.each_index(bookings.size, batch => {
         run_batch(day, batch, bookings[batch])
         ShiftClock.leave(batch)

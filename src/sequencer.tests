@@ -42,7 +42,7 @@ fn check_day(day: Plan) {
   always(
     () => follows_rules(Stations.kinds, Stations.batches, bookings),
     () => {
-      simulate(only: [], () => run_day(day, bookings, latest => {
+      simulate(only: [], () => run_day(day, bookings, 0s, latest => {
         for event in latest.filter(event => event.step is :done) {
           expect Stations.batches.all(held => not held.has(event.batch))
         }
@@ -105,7 +105,7 @@ data Deaf {}
 
 test "a day that's cut short leaves nothing claimed" {
   Stations.reset(rush)
-  expect run_day(rush, schedule.book_day(rush), latest => {
+  expect run_day(rush, schedule.book_day(rush), 0s, latest => {
     if latest.any(event => event.step is :loaded(_)) { fail Deaf {} }
   }) fails Deaf {}
 
