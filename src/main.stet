@@ -1,4 +1,4 @@
-// sequencer PLAN [--minute DURATION]
+// sequencer PLAN [--out FILE] [--minute DURATION]
 import cli
 import io
 import system
@@ -12,10 +12,13 @@ import ./timeline
 // Sequences a bakery's batches through proofing and baking, and writes the day's timeline.
 data Options {
   plan: cli.FileOrDash,   // the day's plan, or - for standard input
+  out: cli.File?,         // save the timeline in this file
   minute: MinuteLength?,  // call out each step as it falls due, with a minute lasting this long
 }
 
-Options is cli.Cli { plan as "PLAN", minute as "--minute DURATION" }
+Options is cli.Cli {
+  plan as "PLAN", out as "-o --out FILE", minute as "--minute DURATION"
+}
 
 type MinuteLength = Duration where it > 0s, "has to be longer than 0s"
 
@@ -30,10 +33,31 @@ fn write_timeline(day: Plan, minute_length: Duration, add: fn([u8]) fails io.Err
 }
 
 fn run(options: Options, day: Plan) {
-  if options.minute is some(length) {
-    write_timeline(day, length, lines => io.write_stdout(lines))
-  } else {
-    io.with_stdout(add => write_timeline(day, 0s, add))
+  // The lead posts the timeline before the day starts, so saving it never waits for --minute.
+  if options.out is not none or options.minute is none {
+    io.save_or_print(options.out?.path(), add => write_timeline(day, 0s, add))
+  }
+
+  if options.minute is some(length) { write_timeline(day, length, lines => io.write_stdout(lines)) }
+}
+
+fn read_plan(options: Options) -> List<u8> {
+  if options.plan.path() is some(path) {
+    refuse_overwrite(io.stat(path), options.out)
+    return io.reader(path).read_all()
+  }
+
+  redirected = io.open_stdin() else return io.read_stdin()
+  refuse_overwrite(redirected.stat(), options.out)
+  redirected.read_all()
+}
+
+fn refuse_overwrite(plan: system.Stat?, out: cli.File?) {
+  if plan is some(source)
+      and out is some(file)
+      and io.stat(file.path()) is some(target)
+      and source.is_same_file(target) {
+    fail cli.invalid("sequencer", "--out would overwrite the plan")
   }
 }
 
@@ -43,13 +67,19 @@ fn report(exit_code: u8, message: Str) -> u8 {
 
 fn main() -> u8 {
   options = cli.read<Options>("sequencer") catch e { return cli.report(e) }
-  bytes = io.reader_or_stdin(options.plan.path()).read_all() catch e { return report(2, "{e}") }
+  bytes = read_plan(options) catch e {
+    return match e {
+      cli.Error(refusal) => cli.report(refusal)
+      io.Error(reason) => report(2, "{reason}")
+    }
+  }
+
   text = bytes.utf8() else return report(1, "the plan isn't UTF-8 text")
   day = plan_file.parse(text) catch e {
     return report(1, if e.line is some(line) { "line {line}: {e.message}" } else { e.message })
   }
 
-  run(options, day) catch e { return report(3, "the timeline is incomplete: {e}") }
+  run(options, day) catch e { return report(3, "couldn't write the timeline: {e}") }
 
   0
 }

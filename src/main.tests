@@ -1,5 +1,8 @@
 // These tests run the real main on a simulated machine.
-import server/scenarios { CommandResult, run_command, start_command, wait }
+import server/scenarios {
+  CommandResult, check_all_or_nothing, read_file_bytes, run_command, start_command, wait,
+  write_file,
+}
 
 const morning_plan: [u8] = embed "../examples/morning.plan"
 const morning_timeline: [u8] = embed "../examples/morning.timeline"
@@ -83,5 +86,36 @@ test "a day that nobody is reading any more stops at its next step" with scenari
     wait(62m)
     process.close_output()
     expect process.wait_for_exit(4m) == 3
+  })
+}
+
+test "--out saves the whole timeline at once, even while the day is followed" with scenarios {
+  with_tool(() => {
+    expect run_command("plan --out posted") == CommandResult {}
+    expect read_file_bytes("posted") is some(saved) and saved == morning_timeline
+
+    process = start_command("plan -o early --minute 1m")
+    wait(1m)
+    expect read_file_bytes("early") == read_file_bytes("posted")
+    expect process.wait_for_exit(3h) == 0 and process.stdout().bytes == morning_timeline
+  })
+}
+
+test "--out spoils neither the plan, nor the last timeline if the plan is wrong" with scenarios {
+  with_tool(() => {
+    expect run_command("plan --out ./plan").exit_code == 2
+    expect read_file_bytes("plan") is some(plan) and plan == morning_plan
+
+    write_file("posted", "yesterday")
+    expect run_command("- --out posted", input: "carts").exit_code == 1
+    expect read_file_bytes("posted") is some(saved) and saved == "yesterday".bytes
+    expect run_command("plan --out nowhere/posted").exit_code == 3
+  })
+}
+
+test "whatever fails, the saved timeline is the old one or the new one" with scenarios {
+  with_tool(() => {
+    write_file("posted", "yesterday")
+    check_all_or_nothing("plan --out posted")
   })
 }

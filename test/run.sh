@@ -35,6 +35,13 @@ END
 expect_exit 0 "$PROGRAM" plan
 diff expected out
 
+expect_exit 0 "$PROGRAM" - --out posted --minute 2ms < plan
+diff expected posted
+diff expected out
+
+expect_exit 2 "$PROGRAM" - --out plan < plan
+expect_text err 'would overwrite the plan'
+
 expect_exit 2 "$PROGRAM" missing
 expect_text err 'no such file or folder'
 
