@@ -3,8 +3,6 @@
 // The minutes from `start` up to, but not including, `end`. So one span can begin as another ends.
 pub data Span { start: Int, end: Int }
 
-pub spec fn are_apart(a: Span, b: Span) -> Bool { a.end <= b.start or b.end <= a.start }
-
 pub type Calendar { pub readonly spans: List<Span> = [] }
   claim every span in @spans { span.start < span.end }
   // The spans are in order, and don't overlap.
@@ -16,6 +14,10 @@ pub fn Calendar.new() -> Calendar { Calendar {} }
 
 pub spec fn Calendar.is_free(self, start: Int, end: Int) -> Bool {
   every span in @spans { span.end <= start or end <= span.start }
+}
+
+pub spec fn Calendar.lists(self, start: Int, end: Int) -> Bool {
+  any span in @spans { span.start == start and span.end == end }
 }
 
 // Returns the first minute, at `earliest` or later, from which `length` minutes are free.

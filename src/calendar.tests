@@ -1,6 +1,10 @@
 fn booked(spans: [(Int, Int)]) -> Calendar {
   var calendar = Calendar()
-  for (start, end) in spans { calendar.book(Span { start, end }) }
+  for (start, end) in spans {
+    if calendar.next_free(start, end - start) != start { panic("only a free span can be booked") }
+    calendar.book(Span { start, end })
+  }
+
   calendar
 }
 

@@ -40,10 +40,21 @@ pub fn pair(day: Plan, deck: Size, cart: Size) -> Pair {
 // A claim on a deck and a cart. Dropping it releases both, so a task that stops keeps neither.
 pub unique type Hold { deck: Int, cart: Int } cleanup vacate_both(deck, cart)
 
-pub fn Hold.release(take self) {}
+pub fn Hold.release(take self) {
+  claim Stations.vacate.calls.map(call => call.args.key) == [old @deck, old @cart]
+}
 
 // Claims both of the pair for a batch that bakes at `temperature`, or else claims neither.
 pub fn claim_pair(batch: Int, temperature: Int, wanted: Pair) -> Hold? {
+  claim Stations.hold.calls.map(call => call.args.key)
+    == if result is none { [] } else { [wanted.deck, wanted.cart] }
+  claim if result is some(hold) { hold.deck == wanted.deck and hold.cart == wanted.cart }
+  claim before Stations.hold(_, _) {
+    Stations.holder(wanted.deck) returned none
+      and Stations.holder(wanted.cart) returned none
+      and any Stations.kind(key) returned kind { key == wanted.deck and kind == :deck(temperature) }
+  }
+
   Pair { deck, cart } = wanted
   is_claimed = atomic Stations[deck, cart] {
     can_claim = is_available(deck, :deck(temperature)) and is_available(cart, :cart)

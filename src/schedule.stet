@@ -14,24 +14,136 @@ pub fn Booking.is_pushed_back(self) -> Bool { @mix > @batch.mix }
 
 pub fn Booking.unload(self) -> Int { @load + @batch.dough.bake }
 
+// The batch is mixed no earlier than was asked, and is neither underproofed nor overproofed.
+spec fn is_well_timed(booking: Booking) -> Bool {
+  dough = booking.batch.dough
+  booking.mix >= booking.batch.mix and match booking.stay {
+    none => dough.proof <= booking.load - booking.mix <= dough.proof + dough.tolerance
+    some(stay) => booking.mix <= stay.start < booking.load
+      and proofing.is_within_tolerance(
+        dough,
+        stay.start - booking.mix,
+        booking.load - stay.start,
+        stay.slowdown,
+      )
+  }
+}
+
+// The bakery has what's booked, and the deck is set to the dough's temperature.
+spec fn fits_bakery(day: Plan, booking: Booking) -> Bool {
+  booking.deck < day.decks.size
+    and day.decks[booking.deck].temperature == booking.batch.dough.temperature
+    and booking.cart < day.carts
+    and if booking.stay is some(stay) {
+      day.cooler is some(cooler) and stay.place < cooler.places and stay.slowdown == cooler.slowdown
+    }
+}
+
+// The two never have the same deck, the same cart or the same place in the cooler at one time.
+spec fn never_meet(a: Booking, b: Booking) -> Bool {
+  bake_apart = a.load + a.batch.dough.bake <= b.load or b.load + b.batch.dough.bake <= a.load
+  (bake_apart or (a.deck != b.deck and a.cart != b.cart))
+    and if a.stay is some(first) and b.stay is some(second) and first.place == second.place {
+      a.load <= second.start or b.load <= first.start
+    }
+}
+
 // Books every batch. The one whose tolerance would run out first gets the first choice.
 pub fn book_day(day: Plan) -> List<Booking> {
-  var decks = List.filled(day.decks.size, Calendar()), carts = List.filled(day.carts, Calendar())
-  var places = List.filled(day.cooler?.places else 0, Calendar()), bookings = List<Booking>()
+  claim is_permutation(result.map(booking => booking.batch), day.batches)
+  claim every booking in result { is_well_timed(booking) and fits_bakery(day, booking) }
+  claim every j in 0..result.size {
+    every i in 0..j { never_meet(result[i], result[j]) }
+  }
+
+  // However the cooler is reckoned, it never gets a batch into the oven sooner.
+  claim every booking in result {
+    booking.load >= booking.batch.mix + booking.batch.dough.proof
+  }
+
+  var diary = Diary {
+    decks: List.filled(day.decks.size, Calendar()),
+    carts: List.filled(day.carts, Calendar()),
+    places: List.filled(day.cooler?.places else 0, Calendar()),
+  }
+
+  var bookings = List<Booking>()
   for batch in day.batches.sorted_by(last_load) {
-    slot = first_slot(decks, decks_for(day, batch.dough), carts, batch)
-    booking = arrange(batch, slot, day.cooler, places)
-    bake = Span { start: slot.load, end: slot.load + batch.dough.bake }
-    decks[slot.deck].book(bake)
-    carts[slot.cart].book(bake)
-    if booking.stay is some(stay) {
-      places[stay.place].book(Span { start: stay.start, end: slot.load })
+    invariant diary.is_for(day)
+    invariant every booking in bookings { is_well_timed(booking) and fits_bakery(day, booking) }
+    invariant every booking in bookings { diary.lists(booking) }
+    invariant every j in 0..bookings.size {
+      every i in 0..j { never_meet(bookings[i], bookings[j]) }
     }
 
+    booking = diary.find_booking(day, batch)
+    prove every earlier in bookings { never_meet(earlier, booking) }
+    diary.enter(booking)
     bookings.push(booking)
   }
 
   bookings
+}
+
+// A calendar for each deck, each cart and each place in the cooler.
+type Diary { decks: List<Calendar>, carts: List<Calendar>, places: List<Calendar> }
+
+spec fn Diary.is_for(self, day: Plan) -> Bool {
+  @decks.size == day.decks.size
+    and @carts.size == day.carts
+    and @places.size == (day.cooler?.places else 0)
+}
+
+spec fn Diary.has_room_for(self, booking: Booking) -> Bool {
+  unload = booking.load + booking.batch.dough.bake
+  booking.deck < @decks.size
+    and @decks[booking.deck].is_free(booking.load, unload)
+    and booking.cart < @carts.size
+    and @carts[booking.cart].is_free(booking.load, unload)
+    and if booking.stay is some(stay) {
+      stay.start < booking.load
+        and stay.place < @places.size
+        and @places[stay.place].is_free(stay.start, booking.load)
+    }
+}
+
+spec fn Diary.lists(self, booking: Booking) -> Bool {
+  unload = booking.load + booking.batch.dough.bake
+  booking.deck < @decks.size
+    and @decks[booking.deck].lists(booking.load, unload)
+    and booking.cart < @carts.size
+    and @carts[booking.cart].lists(booking.load, unload)
+    and if booking.stay is some(stay) {
+      stay.place < @places.size and @places[stay.place].lists(stay.start, booking.load)
+    }
+}
+
+fn Diary.find_booking(self, day: Plan, batch: Batch) -> Booking {
+  proved require @is_for(day)
+  claim result.batch == batch and is_well_timed(result) and fits_bakery(day, result)
+  claim @has_room_for(result)
+
+  slot = first_slot(@decks, decks_for(day, batch.dough), @carts, batch)
+  arrange(batch, slot, day.cooler, @places)
+}
+
+fn Diary.enter(edit self, booking: Booking) {
+  proved require @has_room_for(booking)
+  claim @lists(booking)
+  claim every other: Booking {
+    if (old self).lists(other) { @lists(other) }
+  }
+
+  claim @decks.size == old @decks.size
+    and @carts.size == old @carts.size
+    and @places.size == old @places.size
+
+  bake = Span { start: booking.load, end: booking.unload() }
+  @decks[booking.deck].book(bake)
+  @carts[booking.cart].book(bake)
+  if booking.stay is some(stay) {
+    @places[stay.place].book(Span { start: stay.start, end: booking.load })
+  }
 }
 
 // The last minute at which a batch can be loaded, if it's mixed on time and left to proof.
@@ -48,6 +160,12 @@ data Slot { load: Int, deck: Size, cart: Size }
 // Finds the first minute after the batch's proof from which one of the suitable decks and a cart
 // are both free for the whole bake.
 fn first_slot(decks: [Calendar], suitable: [Int], carts: [Calendar], batch: Batch) -> Slot {
+  claim result.load >= batch.mix + batch.dough.proof and suitable.has(result.deck)
+  claim result.deck < decks.size
+    and decks[result.deck].is_free(result.load, result.load + batch.dough.bake)
+  claim result.cart < carts.size
+    and carts[result.cart].is_free(result.load, result.load + batch.dough.bake)
+
   every_cart = indexes(carts.size)
   var load = batch.mix + batch.dough.proof
   loop {

@@ -35,6 +35,11 @@ pub fn run_day<E>(
 }
 
 fn run_batch(day: Plan, batch: Size, booking: Booking) {
+  // The cart is released before the batch is reported done.
+  claim before record(_, step) {
+    if step is :done { Hold.release returned _ }
+  }
+
   dough = booking.batch.dough
   if booking.is_pushed_back() {
     shift_clock.wait_until(batch, booking.batch.mix)
