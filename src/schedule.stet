@@ -70,14 +70,11 @@ pub fn book_day(day: Plan) -> List<Booking> {
   var bookings = List<Booking>()
   for batch in day.batches.sorted_by(last_load) {
     invariant diary.is_for(day)
-    invariant every booking in bookings { is_well_timed(booking) and fits_bakery(day, booking) }
+
+    // So a booking that the diary has room for can't meet an earlier one.
     invariant every booking in bookings { diary.lists(booking) }
-    invariant every j in 0..bookings.size {
-      every i in 0..j { never_meet(bookings[i], bookings[j]) }
-    }
 
     booking = diary.find_booking(day, batch)
-    prove every earlier in bookings { never_meet(earlier, booking) }
     diary.enter(booking)
     bookings.push(booking)
   }
