@@ -3,7 +3,8 @@
 ## Open questions
 - **When is the cooler used, and when is a mix pushed back?** The spec allows either. The cooler
   comes first, since it keeps the mix time that the lead asked for. A mix is pushed back only if
-  the cooler can't save the batch. Dough can't be unmixed, so both are decided before the day starts.
+  the cooler can't keep the batch until its first chance to bake. Dough can't be unmixed, so both
+  are decided before the day starts.
 - **How much does the cooler slow a proof, and how much does it hold?** The plan says. Minutes in
   the cooler count toward the proof at that slower rate, so a batch can't stay there forever.
 - **Can a deck change its temperature during the day?** Taken as no.
@@ -21,3 +22,24 @@
 5. A batch's cart is released before the batch is reported done.
 6. Every batch in the plan is baked once, and is never mixed earlier than the lead asked.
 7. The cooler never has more batches than it holds.
+
+## Other rules
+- Batches whose tolerances would run out in the same minute choose in the plan's order.
+- A booking is never moved to suit a later one, so the day isn't always the shortest possible.
+- Of the decks and carts that are free soonest, a batch gets the first deck in the plan and the
+  lowest cart.
+- A deck, a cart or a place in the cooler can go to the next batch in the minute that it's freed.
+- A stay in the cooler is one stretch of whole minutes that ends at the load, and is as short as it
+  can be. If no such stay gives a proof within the tolerance, which can happen with a tolerance of
+  0, the mix is pushed back.
+- A mix is pushed back so far that the proof ends just as the batch is loaded.
+- Within a minute, the timeline lists unloading, then loading, push-backs, mixing and cooling.
+- The timeline rounds a proof down to whole minutes. The tolerance is judged on the exact figure.
+- A plan is refused if it repeats a name or a setting, has a control character outside a comment,
+  or has a batch whose temperature no deck is set to.
+- A number in a plan is at most 1,000,000, and a `+DAYS` at most 65,535, only so that nothing can
+  overflow.
+- Times know nothing of time zones or of a change to summer time.
+- If `--minute` falls behind, as after the computer has slept, it prints the missed steps at once,
+  with the times at which they were due.
+- `--out` refuses to overwrite the plan, and replaces its file whole or not at all.
