@@ -38,6 +38,12 @@ test "a deck refuses a batch of another temperature" {
   expect holders() == [none, none, none, none]
 }
 
+test "a deck can't stand in for a cart, nor a cart for a deck" {
+  (deck, cart) = each((0, 0), (0, 1), (2, 2), (2, 3), (2, 0))
+  expect claim_pair(7, 230, Pair { deck, cart }) is none
+  expect holders() == [none, none, none, none]
+}
+
 fn is_shared_fairly() -> Bool {
   held = holders()
   [0, 1, 2, 3].all(key => InUse.count(key) <= 1)

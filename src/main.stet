@@ -9,6 +9,10 @@ import ./schedule
 import ./sequencer
 import ./timeline
 
+// There's no way to take or to free a deck or a cart by itself.
+claim never uses Stations.hold except [equipment.claim_pair]
+claim never uses Stations.vacate except [equipment.vacate_both]
+
 // Sequences a bakery's batches through proofing and baking, and writes the day's timeline.
 data Options {
   plan: cli.FileOrDash,   // the day's plan, or - for standard input
