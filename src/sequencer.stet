@@ -17,6 +17,12 @@ pub fn run_day<E>(
   minute_length: Duration,
   announce: fn([Event]) fails E,
 ) {
+  // An event only has its batch's number, so the timeline relies on this to find its booking.
+  claim before run_batch(plan, batch, booking) { plan == day and bookings.get(batch) == booking }
+  claim if succeeds {
+    every batch in 0..bookings.size { run_batch(batch: batch).calls.size == 1 }
+  }
+
   first_mix = bookings.map(booking => booking.batch.mix).min() else return
   real_time = pace.start(minute_length, first_mix)
   with ShiftClock = shift_clock.new(first_mix, bookings.size), Journal = journal.new() {
@@ -35,10 +41,29 @@ pub fn run_day<E>(
 }
 
 fn run_batch(day: Plan, batch: Size, booking: Booking) {
-  // The cart is released before the batch is reported done.
-  claim before record(_, step) {
-    if step is :done { Hold.release returned _ }
+  // It asks for what it was booked with, and does everything in its own name.
+  claim before equipment.claim_pair(who, temperature, wanted) {
+    who == batch
+      and temperature == booking.batch.dough.temperature
+      and wanted.deck == booking.deck
+      and wanted.cart == day.decks.size + booking.cart
   }
+
+  claim before Journal.record(event) { event.batch == batch }
+
+  // It has its deck and its cart by the time that it reports the load.
+  claim before Journal.record(event) {
+    if event.step is :loaded(_) {
+      has_booked_pair(day, batch, booking) and Hold.release never called
+    }
+  }
+
+  // Both are released before it's reported unloaded or done, and it claims nothing after that.
+  claim before Journal.record(event) {
+    if event.step is :unloaded | :done { Hold.release returned _ and has_freed_pair(day, booking) }
+  }
+
+  claim before equipment.claim_pair(_, _, _) { not equipment.claim_pair returned some(_) }
 
   dough = booking.batch.dough
   if booking.is_pushed_back() {
@@ -57,6 +82,16 @@ fn run_batch(day: Plan, batch: Size, booking: Booking) {
   hold.release()
   record(batch, :unloaded)
   record(batch, :done)
+}
+
+spec fn has_booked_pair(day: Plan, batch: Int, booking: Booking) -> Bool {
+  Stations.hold(booking.deck, batch) returned _
+    and Stations.hold(day.decks.size + booking.cart, batch) returned _
+}
+
+spec fn has_freed_pair(day: Plan, booking: Booking) -> Bool {
+  Stations.vacate(booking.deck) returned _
+    and Stations.vacate(day.decks.size + booking.cart) returned _
 }
 
 // Waits from the mix to the load, and returns how far the proof has run by the clock.
