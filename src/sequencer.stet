@@ -65,6 +65,21 @@ fn run_batch(day: Plan, batch: Size, booking: Booking) {
 
   claim before equipment.claim_pair(_, _, _) { not equipment.claim_pair returned some(_) }
 
+  // By the minutes that it reports, its proof is within its tolerance, whatever it was booked for.
+  claim before Journal.record(load) {
+    if load.step is :loaded(progress) {
+      matches_journal(booking, progress, load.minute)
+        and proofing.is_within_tolerance(
+          booking.batch.dough, progress.warm, progress.cooled, progress.slowdown,
+        )
+    }
+  }
+
+  // No step is left out or taken twice.
+  claim if succeeds {
+    has_each_step(Journal.record.calls.map(call => call.args.event.step), booking)
+  }
+
   dough = booking.batch.dough
   if booking.is_pushed_back() {
     shift_clock.wait_until(batch, booking.batch.mix)
@@ -72,13 +87,18 @@ fn run_batch(day: Plan, batch: Size, booking: Booking) {
   }
 
   shift_clock.wait_until(batch, booking.mix)
-  record(batch, :mixed)
-  progress = time_proof(batch, booking)
-  if not progress.can_load(dough) { panic("a batch is always booked within its tolerance") }
-
+  mixed_at = record(batch, :mixed)
+  cooled_at = cool_if_booked(batch, booking)
+  shift_clock.wait_until(batch, booking.load)
   hold = claim_booked(day, batch, booking)
-  record(batch, :loaded(progress))
-  shift_clock.wait_until(batch, ShiftClock.now() + dough.bake)
+
+  // The dough goes on proofing until it's in the oven, so this comes after the last wait.
+  loaded_at = ShiftClock.now()
+  progress = time_proof(booking, mixed_at, cooled_at, loaded_at)
+  if not progress.can_load(dough) { panic("a batch is always booked within its tolerance") }
+  Journal.record(Event { minute: loaded_at, batch, step: :loaded(progress) })
+
+  shift_clock.wait_until(batch, loaded_at + dough.bake)
   hold.release()
   record(batch, :unloaded)
   record(batch, :done)
@@ -94,18 +114,39 @@ spec fn has_freed_pair(day: Plan, booking: Booking) -> Bool {
     and Stations.vacate(day.decks.size + booking.cart) returned _
 }
 
-// Waits from the mix to the load, and returns how far the proof has run by the clock.
-fn time_proof(batch: Size, booking: Booking) -> Progress {
-  stay = booking.stay else return Progress { warm: minutes_waited(batch, booking.load) }
-  warm = minutes_waited(batch, stay.start)
-  record(batch, :cooled)
-  Progress { warm, cooled: minutes_waited(batch, booking.load), slowdown: stay.slowdown }
+// `progress` has the minutes from the reported mix to any move to the cooler, and on to the load.
+spec fn matches_journal(booking: Booking, progress: Progress, loaded_at: Int) -> Bool {
+  cooled_at = loaded_at - progress.cooled
+  was_recorded(:mixed, cooled_at - progress.warm) and match booking.stay {
+    none => progress.cooled == 0
+    some(stay) => was_recorded(:cooled, cooled_at) and progress.slowdown == stay.slowdown
+  }
 }
 
-fn minutes_waited(batch: Size, until: Int) -> Int {
-  start = ShiftClock.now()
-  shift_clock.wait_until(batch, until)
-  ShiftClock.now() - start
+spec fn was_recorded(step: Step, minute: Int) -> Bool {
+  any Journal.record(event) returned _ { event.step == step and event.minute == minute }
+}
+
+spec fn has_each_step(steps: [Step], booking: Booking) -> Bool {
+  steps.count_of(:pushed_back) == Int(booking.mix > booking.batch.mix)
+    and steps.count_of(:mixed) == 1
+    and steps.count_of(:cooled) == Int(booking.stay is not none)
+    and steps.count(step => step is :loaded(_)) == 1
+    and steps.count_of(:unloaded) == 1
+    and steps.count_of(:done) == 1
+}
+
+// Returns the minute at which the batch went into the cooler, if it did.
+fn cool_if_booked(batch: Size, booking: Booking) -> Int? {
+  stay = try booking.stay
+  shift_clock.wait_until(batch, stay.start)
+  record(batch, :cooled)
+}
+
+fn time_proof(booking: Booking, mixed_at: Int, cooled_at: Int?, loaded_at: Int) -> Progress {
+  warm_until = cooled_at else loaded_at
+  slowdown = booking.stay?.slowdown else 1
+  Progress { warm: warm_until - mixed_at, cooled: loaded_at - warm_until, slowdown }
 }
 
 fn claim_booked(day: Plan, batch: Size, booking: Booking) -> Hold {
@@ -120,6 +161,9 @@ fn claim_booked(day: Plan, batch: Size, booking: Booking) -> Hold {
     else panic("a deck and a cart are always free by the minute that they're booked for")
 }
 
-fn record(batch: Size, step: Step) {
-  Journal.record(Event { minute: ShiftClock.now(), batch, step })
+// Returns the minute that it was recorded for.
+fn record(batch: Size, step: Step) -> ignorable Int {
+  minute = ShiftClock.now()
+  Journal.record(Event { minute, batch, step })
+  minute
 }

@@ -1,3 +1,4 @@
+import runtime
 import sim
 import ./equipment { Kind }
 import ./plan_file
@@ -110,4 +111,49 @@ test "a day that's cut short leaves nothing claimed" {
   }) fails Deaf {}
 
   expect Stations.hold.calls.size == 4 and Stations.batches.all(held => held.is_empty())
+}
+
+// Runs bookings that the scheduler would never make. Returns the panic that stops the day, if any.
+fn outcome(bookings: [Booking]) -> Text {
+  sim.allow_panics(1)
+  Stations.reset(rush)
+  tasks.isolated(() => run_day(rush, bookings, 0s, _ => {})) catch tasks.StopReport(_) {
+    return runtime.last_stop()?.message else "stopped"
+  }
+
+  "finished"
+}
+
+// A rye, which needs 60 to 70 minutes and is mixed at minute 240, for the top deck and cart 1.
+fn rye_loaded_after(minutes: Int) -> Booking {
+  Booking { batch: rush.batches[0], mix: 240, stay: none, load: 240 + minutes, deck: 0, cart: 0 }
+}
+
+fn cooled_rye(warm: Int, cooled: Int) -> Booking {
+  stay = schedule.Stay { place: 0, start: 240 + warm, slowdown: 4 }
+  Booking { ..rye_loaded_after(warm + cooled), stay }
+}
+
+test "the day stops rather than load a batch outside its tolerance" {
+  for booking in [
+    rye_loaded_after(60),
+    rye_loaded_after(70),
+    cooled_rye(59, 4),
+    cooled_rye(69, 4),
+  ] {
+    expect outcome([booking]) == "finished"
+  }
+
+  wrong = each(rye_loaded_after(59), rye_loaded_after(71), cooled_rye(59, 3), cooled_rye(69, 5))
+  expect outcome([wrong]).contains("within its tolerance")
+}
+
+test "the day stops rather than load a batch on a deck or a cart that it can't have" {
+  first = rye_loaded_after(60)
+  second = Booking { ..rye_loaded_after(70), deck: 1, cart: 1 }
+  expect outcome([first, second]) == "finished"
+
+  // These are the first batch's deck, its cart, and a deck at another temperature.
+  (deck, cart) = each((0, 1), (1, 0), (2, 1))
+  expect outcome([first, Booking { ..second, deck, cart }]).contains("always free")
 }
