@@ -12,10 +12,16 @@ pub shared port Journal = Events { record, take_all }
 
 pub fn new() -> Events { Events {} }
 
-fn Events.record(edit self, event: Event) { @pending.push(event) }
+fn Events.record(edit self, event: Event) {
+  claim @pending == old @pending + [event]
+
+  @pending.push(event)
+}
 
 // Returns the events in an order that doesn't depend on which task happened to run first.
 fn Events.take_all(edit self) -> List<Event> {
+  claim is_permutation(result, old @pending) and @pending.is_empty()
+
   replace(edit @pending, []).sorted_by(event => (event.minute, rank(event.step), event.batch))
 }
 

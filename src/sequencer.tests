@@ -3,6 +3,7 @@ import sim
 import ./equipment { Kind }
 import ./plan_file
 import ./sample_plans { Sample }
+import ./timeline
 
 // Stands in for the stations. Unlike a real one, each keeps every batch that it's given, so a
 // second batch would show up here.
@@ -35,10 +36,19 @@ fn follows_rules(kinds: [Kind], batches: [List<Int>], bookings: [Booking]) -> Bo
   on_decks.sorted() == on_carts.sorted()
 }
 
+// Returns the name of the deck and the number of the cart that have the batch now.
+fn held_by(day: Plan, batch: Int) -> (Text, Int) {
+  floor = Stations.batches
+  deck = floor[..day.decks.size].find([batch]) else panic("a loaded batch has a deck")
+  cart = floor[day.decks.size..].find([batch]) else panic("a loaded batch has a cart")
+  (day.decks[deck].name, cart + 1)
+}
+
 // Runs the day in many orders of its tasks, and checks the rules at every step.
 fn check_day(day: Plan) {
   bookings = schedule.book_day(day)
-  var events = List<Event>()
+  sheet = timeline.new(day, bookings)
+  var events = List<Event>(), loaded_on = Map<Int, (Text, Int)>()
   Stations.reset(day)
   always(
     () => follows_rules(Stations.kinds, Stations.batches, bookings),
@@ -46,6 +56,20 @@ fn check_day(day: Plan) {
       simulate(only: [], () => run_day(day, bookings, 0s, latest => {
         for event in latest.filter(event => event.step is :done) {
           expect Stations.batches.all(held => not held.has(event.batch))
+        }
+
+        // The printed lines have to name what the batch really holds, or has just let go of.
+        for event in latest {
+          line = sheet.lines([event])
+          if event.step is :loaded(_) {
+            (deck, cart) = held_by(day, event.batch)
+            heat = bookings[event.batch].batch.dough.temperature
+            expect line.contains(" load deck {deck} ({heat}°) with cart {cart}")
+            loaded_on[event.batch] = (deck, cart)
+          } else if event.step is :unloaded {
+            (deck, cart) = loaded_on[event.batch]
+            expect line.ends_with(" unload deck {deck}, release cart {cart}\n")
+          }
         }
 
         events.extend(latest)

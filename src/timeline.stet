@@ -6,9 +6,16 @@ import ./plan { Plan }
 import ./schedule { Booking }
 
 // The columns' widths are worked out first, so that lines can be printed as their events happen.
-pub type Timeline { day: read Plan, bookings: [Booking], time_width: Int, name_width: Int }
+pub type Timeline {
+  pub readonly day: read Plan,
+  pub readonly bookings: [Booking],
+  time_width: Int,
+  name_width: Int,
+}
 
 pub fn new(day: Plan, bookings: [Booking]) -> Timeline {
+  claim result.day == day and result.bookings == bookings
+
   Timeline {
     day,
     bookings,
@@ -18,18 +25,42 @@ pub fn new(day: Plan, bookings: [Booking]) -> Timeline {
 }
 
 pub fn Timeline.lines(self, events: [Event]) -> Text {
-  var text = ""
-  for event in events {
-    booking = @bookings[event.batch]
-    time = day_time.format(event.minute).pad_end(@time_width)
-    name = unicode.pad_end(booking.batch.name, @name_width)
-    text.add("{time}  {name}  {@describe(booking, event.step)}\n")
-  }
+  claim result.bytes == events.flat_map(event => @line(event).bytes)
 
+  var text = ""
+  for event in events { text.add(@line(event)) }
   text
 }
 
+fn Timeline.line(self, event: Event) -> Text {
+  spec own = @bookings[event.batch]
+  claim result.starts_with("{day_time.format(event.minute)} ")
+  claim result.ends_with(
+    "  {unicode.pad_end(own.batch.name, @name_width)}  {@describe(own, event.step)}\n"
+  )
+
+  booking = @bookings[event.batch]
+  time = day_time.format(event.minute).pad_end(@time_width)
+  name = unicode.pad_end(booking.batch.name, @name_width)
+  "{time}  {name}  {@describe(booking, event.step)}\n"
+}
+
 fn Timeline.describe(self, booking: Booking, step: journal.Step) -> Text {
+  // A load and an unloading name the booked deck and cart, which are the ones that the task holds.
+  spec booked = @day.decks[booking.deck]
+  claim if step is :loaded(progress) {
+    result
+      == "load deck {booked.name} ({booked.temperature}°) with cart {booking.cart + 1}"
+        + (if progress.cooled > 0 { " from the cooler" } else { "" })
+        + ", proofed {progress.warm + progress.cooled / progress.slowdown} min"
+  }
+
+  claim if step is :unloaded {
+    result == "unload deck {booked.name}, release cart {booking.cart + 1}"
+  }
+
+  claim (result == "done") == (step is :done)
+
   deck = @day.decks[booking.deck]
   cart = booking.cart + 1
   match step {
