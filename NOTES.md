@@ -29,6 +29,7 @@
 - Of the decks and carts that are free soonest, a batch gets the first deck in the plan and the
   lowest cart.
 - A deck, a cart or a place in the cooler can go to the next batch in the minute that it's freed.
+- The cooler's places are all alike. It takes a batch if it has room in every minute of the stay.
 - A stay in the cooler is one stretch of whole minutes that ends at the load, and is as short as it
   can be. If no such stay gives a proof within the tolerance, which can happen with a tolerance of
   0, the mix is pushed back.

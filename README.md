@@ -67,7 +67,7 @@ and four minutes in it proof as much as one outside. For a time after the next m
 - At its load, a batch's proof has run at least its minimum and at most that plus its tolerance,
   counting the cooler's slower minutes.
 - Its deck is set to its temperature.
-- No deck, cart or place in the cooler is booked for two batches at once.
+- No deck or cart is booked for two batches at once, and the cooler is never overfull.
 
 **Proved** of a batch's task:
 - A claim takes both the deck and the cart or neither, and only after it has found both free and

@@ -1,4 +1,4 @@
-// When a deck, a cart or a place in the cooler is booked.
+// When a deck or a cart is booked.
 
 // The minutes from `start` up to, but not including, `end`. So one span can begin as another ends.
 pub data Span { start: Int, end: Int }

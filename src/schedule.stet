@@ -1,11 +1,12 @@
 // Decides when each batch is mixed and loaded, and on which deck and cart. Dough can't be unmixed,
 // so this has to look ahead at the whole day before the first batch is started.
 import ./calendar { Calendar, Span }
+import ./occupancy { Occupancy }
 import ./plan { Batch, Cooler, Dough, Plan, Slowdown }
 import ./proofing
 
-// A stay in one of the cooler's places, which lasts from `start` until the batch is loaded.
-pub data Stay { place: Size, start: Int, slowdown: Slowdown }
+// A stay in the cooler, which lasts from `start` until the batch is loaded.
+pub data Stay { start: Int, slowdown: Slowdown }
 
 // `deck` is an index into the plan's decks, and `cart` counts from 0.
 pub data Booking { batch: Batch, mix: Int, stay: Stay?, load: Int, deck: Size, cart: Size }
@@ -35,18 +36,25 @@ spec fn fits_bakery(day: Plan, booking: Booking) -> Bool {
     and day.decks[booking.deck].temperature == booking.batch.dough.temperature
     and booking.cart < day.carts
     and if booking.stay is some(stay) {
-      day.cooler is some(cooler) and stay.place < cooler.places and stay.slowdown == cooler.slowdown
+      day.cooler is some(cooler) and stay.slowdown == cooler.slowdown
     }
 }
 
-// The two never have the same deck, the same cart or the same place in the cooler at one time.
+// The two never have the same deck or the same cart at one time.
 spec fn never_meet(a: Booking, b: Booking) -> Bool {
   bake_apart = a.load + a.batch.dough.bake <= b.load or b.load + b.batch.dough.bake <= a.load
-  (bake_apart or (a.deck != b.deck and a.cart != b.cart))
-    and if a.stay is some(first) and b.stay is some(second) and first.place == second.place {
-      a.load <= second.start or b.load <= first.start
-    }
+  bake_apart or (a.deck != b.deck and a.cart != b.cart)
 }
+
+spec fn is_cooling(booking: Booking, minute: Int) -> Bool {
+  booking.stay is some(stay) and stay.start <= minute < booking.load
+}
+
+spec fn count_cooling(bookings: [Booking], minute: Int) -> Int {
+  bookings.count(booking => is_cooling(booking, minute))
+}
+
+spec fn cooler_places(day: Plan) -> Int { day.cooler?.places else 0 }
 
 // Books every batch. The one whose tolerance would run out first gets the first choice.
 pub fn book_day(day: Plan) -> List<Booking> {
@@ -56,6 +64,8 @@ pub fn book_day(day: Plan) -> List<Booking> {
     every i in 0..j { never_meet(result[i], result[j]) }
   }
 
+  claim every minute: Int { count_cooling(result, minute) <= cooler_places(day) }
+
   // However the cooler is reckoned, it never gets a batch into the oven sooner.
   claim every booking in result {
     booking.load >= booking.batch.mix + booking.batch.dough.proof
@@ -64,7 +74,7 @@ pub fn book_day(day: Plan) -> List<Booking> {
   var diary = Diary {
     decks: List.filled(day.decks.size, Calendar()),
     carts: List.filled(day.carts, Calendar()),
-    places: List.filled(day.cooler?.places else 0, Calendar()),
+    cooler: Occupancy(),
   }
 
   var bookings = List<Booking>()
@@ -73,6 +83,9 @@ pub fn book_day(day: Plan) -> List<Booking> {
 
     // So a booking that the diary has room for can't meet an earlier one.
     invariant every booking in bookings { diary.lists(booking) }
+    invariant every minute: Int {
+      diary.cooler.at(minute) == count_cooling(bookings, minute) <= cooler_places(day)
+    }
 
     booking = diary.find_booking(day, batch)
     diary.enter(booking)
@@ -82,13 +95,11 @@ pub fn book_day(day: Plan) -> List<Booking> {
   bookings
 }
 
-// A calendar for each deck, each cart and each place in the cooler.
-type Diary { decks: List<Calendar>, carts: List<Calendar>, places: List<Calendar> }
+// A calendar for each deck and each cart, and how full the cooler is.
+type Diary { decks: List<Calendar>, carts: List<Calendar>, cooler: Occupancy }
 
 spec fn Diary.is_for(self, day: Plan) -> Bool {
-  @decks.size == day.decks.size
-    and @carts.size == day.carts
-    and @places.size == (day.cooler?.places else 0)
+  @decks.size == day.decks.size and @carts.size == day.carts
 }
 
 spec fn Diary.has_room_for(self, booking: Booking) -> Bool {
@@ -97,11 +108,7 @@ spec fn Diary.has_room_for(self, booking: Booking) -> Bool {
     and @decks[booking.deck].is_free(booking.load, unload)
     and booking.cart < @carts.size
     and @carts[booking.cart].is_free(booking.load, unload)
-    and if booking.stay is some(stay) {
-      stay.start < booking.load
-        and stay.place < @places.size
-        and @places[stay.place].is_free(stay.start, booking.load)
-    }
+    and if booking.stay is some(stay) { stay.start < booking.load }
 }
 
 spec fn Diary.lists(self, booking: Booking) -> Bool {
@@ -110,18 +117,18 @@ spec fn Diary.lists(self, booking: Booking) -> Bool {
     and @decks[booking.deck].lists(booking.load, unload)
     and booking.cart < @carts.size
     and @carts[booking.cart].lists(booking.load, unload)
-    and if booking.stay is some(stay) {
-      stay.place < @places.size and @places[stay.place].lists(stay.start, booking.load)
-    }
 }
 
 fn Diary.find_booking(self, day: Plan, batch: Batch) -> Booking {
   proved require @is_for(day)
   claim result.batch == batch and is_well_timed(result) and fits_bakery(day, result)
   claim @has_room_for(result)
+  claim every minute: Int {
+    if is_cooling(result, minute) { @cooler.at(minute) < cooler_places(day) }
+  }
 
   slot = first_slot(@decks, decks_for(day, batch.dough), @carts, batch)
-  arrange(batch, slot, day.cooler, @places)
+  arrange(batch, slot, day.cooler, @cooler)
 }
 
 fn Diary.enter(edit self, booking: Booking) {
@@ -131,16 +138,15 @@ fn Diary.enter(edit self, booking: Booking) {
     if (old self).lists(other) { @lists(other) }
   }
 
-  claim @decks.size == old @decks.size
-    and @carts.size == old @carts.size
-    and @places.size == old @places.size
+  claim @decks.size == old @decks.size and @carts.size == old @carts.size
+  claim every minute: Int {
+    @cooler.at(minute) == (old self).cooler.at(minute) + Int(is_cooling(booking, minute))
+  }
 
   bake = Span { start: booking.load, end: booking.unload() }
   @decks[booking.deck].book(bake)
   @carts[booking.cart].book(bake)
-  if booking.stay is some(stay) {
-    @places[stay.place].book(Span { start: stay.start, end: booking.load })
-  }
+  if booking.stay is some(stay) { @cooler.add(Span { start: stay.start, end: booking.load }) }
 }
 
 // The last minute at which a batch can be loaded, if it's mixed on time and left to proof.
@@ -178,20 +184,18 @@ fn first_slot(decks: [Calendar], suitable: [Int], carts: [Calendar], batch: Batc
 
 // Gets a batch to its slot properly proofed: by waiting if it can, or else by way of the cooler, or
 // else by mixing it later.
-fn arrange(batch: Batch, slot: Slot, cooler: Cooler?, places: [Calendar]) -> Booking {
+fn arrange(batch: Batch, slot: Slot, cooler: Cooler?, taken: Occupancy) -> Booking {
   Slot { load, deck, cart } = slot
   on_time = Booking { batch, mix: batch.mix, stay: none, load, deck, cart }
   if load <= last_load(batch) { return on_time }
-  if find_stay(batch, load, cooler, places) is some(stay) { return Booking { ..on_time, stay } }
+  if find_stay(batch, load, cooler, taken) is some(stay) { return Booking { ..on_time, stay } }
 
   // The proof then ends just as the batch is loaded, which leaves all of its tolerance to spare.
   Booking { ..on_time, mix: load - batch.dough.proof }
 }
 
-fn find_stay(batch: Batch, load: Int, cooler: Cooler?, places: [Calendar]) -> Stay? {
-  slowdown = (try cooler).slowdown
-  minutes = try proofing.shortest_stay(batch.dough, load - batch.mix, slowdown)
-  start = load - minutes
-  place = try places.find_where(place => place.next_free(start, minutes) == start)
-  Stay { place, start, slowdown }
+fn find_stay(batch: Batch, load: Int, cooler: Cooler?, taken: Occupancy) -> Stay? {
+  Cooler { places, slowdown } = try cooler
+  start = load - try proofing.shortest_stay(batch.dough, load - batch.mix, slowdown)
+  if taken.has_room(Span { start, end: load }, places) { Stay { start, slowdown } } else { none }
 }

@@ -55,6 +55,27 @@ test "a batch that would overproof even in the cooler is pushed back" {
     == ["c 04:00-06:20 deck 0 cart 0 cooled from 04:00", "d 06:00-07:00 deck 0 cart 0"]
 }
 
+// If the cooler's places were numbered, b and then e would have the first, and c the second. Then
+// neither would be free for all of f's stay, though c has left before e comes in.
+test "the cooler takes a batch if it has room in every minute, whoever comes and goes" {
+  expect summary("""
+    deck top at 180; carts 1; cooler holds 2 slows 4
+    dough slow proof 90 tolerance 10 bake 30 at 180
+    dough exact proof 90 tolerance 0 bake 20 at 180
+    dough quick proof 30 tolerance 0 bake 20 at 180
+    batch a of exact mix 4:20; batch b of slow mix 4:10; batch d of quick mix 5:30
+    batch c of exact mix 4:30; batch e of slow mix 5:30; batch f of slow mix 5:30
+    """)
+    == [
+      "a 04:20-05:50 deck 0 cart 0",
+      "b 04:10-06:10 deck 0 cart 0 cooled from 05:43",
+      "d 06:10-06:40 deck 0 cart 0",
+      "c 04:30-07:00 deck 0 cart 0 cooled from 05:40",
+      "e 05:30-07:20 deck 0 cart 0 cooled from 07:06",
+      "f 05:30-07:50 deck 0 cart 0 cooled from 06:56",
+    ]
+}
+
 // The rest of this file checks a schedule minute by minute, from the spec's words.
 
 fn bakes_at(booking: Booking, minute: Int) -> Bool {
@@ -95,18 +116,12 @@ fn is_proofed(day: Plan, dough: Dough, mix: Int, cooled_from: Int, load: Int) ->
   dough.proof * parts_per_minute <= parts <= (dough.proof + dough.tolerance) * parts_per_minute
 }
 
-// Whether a place that `others` left free could have kept the batch until its load.
+// Whether `others` left enough room in the cooler to keep the batch until its load.
 fn could_cool(day: Plan, others: [Booking], booking: Booking) -> Bool {
   cooler = day.cooler else return false
-  var taken = Set<Int>()
   for start in reverse booking.batch.mix..booking.load {
-    for other in others {
-      if other.stay is some(stay) and cools_at(other, start) { taken.add(stay.place) }
-    }
-
-    if is_proofed(day, booking.batch.dough, booking.batch.mix, start, booking.load) {
-      return taken.size < cooler.places
-    }
+    if others.count(other => cools_at(other, start)) >= cooler.places { return false }
+    if is_proofed(day, booking.batch.dough, booking.batch.mix, start, booking.load) { return true }
   }
 
   false

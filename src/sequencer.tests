@@ -154,7 +154,7 @@ fn rye_loaded_after(minutes: Int) -> Booking {
 }
 
 fn cooled_rye(warm: Int, cooled: Int) -> Booking {
-  stay = schedule.Stay { place: 0, start: 240 + warm, slowdown: 4 }
+  stay = schedule.Stay { start: 240 + warm, slowdown: 4 }
   Booking { ..rye_loaded_after(warm + cooled), stay }
 }
 
