@@ -20,10 +20,14 @@ pub spec fn Calendar.lists(self, start: Int, end: Int) -> Bool {
   any span in @spans { span.start == start and span.end == end }
 }
 
+// Nothing is booked from this minute on.
+pub spec fn Calendar.free_from(self) -> Int { @spans.last()?.end else 0 }
+
 // Returns the first minute, at `earliest` or later, from which `length` minutes are free.
 pub fn Calendar.next_free(self, earliest: Int, length: Int) -> Int {
   require length > 0
   claim result >= earliest and @is_free(result, result + length)
+  claim every sooner in earliest..result { not @is_free(sooner, sooner + length) }
 
   var start = earliest
   for i in @count_ended_by(earliest)..@spans.size {
@@ -37,6 +41,7 @@ pub fn Calendar.next_free(self, earliest: Int, length: Int) -> Int {
 pub fn Calendar.book(edit self, span: Span) {
   proved require span.start < span.end and @is_free(span.start, span.end)
   claim @spans.has(span) and every earlier in old @spans { @spans.has(earlier) }
+  claim every listed in @spans { listed == span or (old @spans).has(listed) }
 
   @spans.insert(@count_ended_by(span.start), span)
 }
@@ -60,9 +65,20 @@ pub fn first_opening(
   length: Int,
 ) -> Opening {
   require length > 0 and not candidates.is_empty()
+  proved require candidates.is_sorted()
+    and every index in candidates { 0 <= index < calendars.size }
   claim candidates.has(result.index) and result.index < calendars.size
   claim result.start >= earliest
   claim calendars[result.index].is_free(result.start, result.start + length)
+  claim every index in candidates {
+    every sooner in earliest..result.start { not calendars[index].is_free(sooner, sooner + length) }
+  }
+
+  claim every index in candidates {
+    if index < result.index {
+      not calendars[index].is_free(result.start, result.start + length)
+    }
+  }
 
   first = candidates[0]
   var best = Opening { index: first, start: calendars[first].next_free(earliest, length) }

@@ -58,6 +58,7 @@ spec fn cooler_places(day: Plan) -> Int { day.cooler?.places else 0 }
 
 // Books every batch. The one whose tolerance would run out first gets the first choice.
 pub fn book_day(day: Plan) -> List<Booking> {
+  claim terminates
   claim is_permutation(result.map(booking => booking.batch), day.batches)
   claim every booking in result { is_well_timed(booking) and fits_bakery(day, booking) }
   claim every j in 0..result.size {
@@ -120,7 +121,7 @@ spec fn Diary.lists(self, booking: Booking) -> Bool {
 }
 
 fn Diary.find_booking(self, day: Plan, batch: Batch) -> Booking {
-  proved require @is_for(day)
+  proved require @is_for(day) and plan.has_deck_for(day.decks, batch.dough)
   claim result.batch == batch and is_well_timed(result) and fits_bakery(day, result)
   claim @has_room_for(result)
   claim every minute: Int {
@@ -163,15 +164,38 @@ data Slot { load: Int, deck: Size, cart: Size }
 // Finds the first minute after the batch's proof from which one of the suitable decks and a cart
 // are both free for the whole bake.
 fn first_slot(decks: [Calendar], suitable: [Int], carts: [Calendar], batch: Batch) -> Slot {
+  proved require not suitable.is_empty() and not carts.is_empty()
+  proved require suitable.is_sorted() and every deck in suitable { 0 <= deck < decks.size }
   claim result.load >= batch.mix + batch.dough.proof and suitable.has(result.deck)
   claim result.deck < decks.size
     and decks[result.deck].is_free(result.load, result.load + batch.dough.bake)
   claim result.cart < carts.size
     and carts[result.cart].is_free(result.load, result.load + batch.dough.bake)
+  claim every sooner in batch.mix + batch.dough.proof..result.load {
+    is_blocked(decks, suitable, carts, sooner, sooner + batch.dough.bake)
+  }
+
+  claim every deck in suitable {
+    if deck < result.deck {
+      not decks[deck].is_free(result.load, result.load + batch.dough.bake)
+    }
+  }
+
+  claim every cart in 0..result.cart {
+    not carts[cart].is_free(result.load, result.load + batch.dough.bake)
+  }
 
   every_cart = indexes(carts.size)
   var load = batch.mix + batch.dough.proof
   loop {
+    invariant load >= batch.mix + batch.dough.proof
+    invariant every sooner in batch.mix + batch.dough.proof..load {
+      is_blocked(decks, suitable, carts, sooner, sooner + batch.dough.bake)
+    }
+
+    // If a cart isn't free when the deck is, the first cart still has a booking after `load`.
+    decreases max(carts[0].free_from() - load, 0)
+
     deck = calendar.first_opening(decks, suitable, load, batch.dough.bake)
     cart = calendar.first_opening(carts, every_cart, deck.start, batch.dough.bake)
     if cart.start == deck.start {
@@ -180,6 +204,18 @@ fn first_slot(decks: [Calendar], suitable: [Int], carts: [Calendar], batch: Batc
 
     load = cart.start
   }
+}
+
+spec fn is_blocked(
+  decks: [Calendar],
+  suitable: [Int],
+  carts: [Calendar],
+  start: Int,
+  end: Int,
+) -> Bool {
+  (every deck in suitable {
+    not (0 <= deck < decks.size and decks[deck].is_free(start, end))
+  }) or every cart in carts { not cart.is_free(start, end) }
 }
 
 // Gets a batch to its slot properly proofed: by waiting if it can, or else by way of the cooler, or
