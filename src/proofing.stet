@@ -28,6 +28,10 @@ pub fn shortest_stay(dough: Dough, wait: Int, slowdown: Slowdown) -> Int? {
     0 < stay <= wait and is_within_tolerance(dough, wait - stay, stay, slowdown)
   }
 
+  claim every shorter in 0..(result else wait + 1) {
+    not is_within_tolerance(dough, wait - shorter, shorter, slowdown)
+  }
+
   // Every `slowdown` minutes in the cooler save all but one of those minutes.
   excess = wait - (dough.proof + dough.tolerance)
   stay = excess + excess.ceil_div(slowdown - 1)

@@ -1,5 +1,7 @@
 // Decides when each batch is mixed and loaded, and on which deck and cart. Dough can't be unmixed,
 // so this has to look ahead at the whole day before the first batch is started.
+part schedule_rules
+
 import ./calendar { Calendar, Span }
 import ./occupancy { Occupancy }
 import ./plan { Batch, Cooler, Dough, Plan, Slowdown }
@@ -14,47 +16,6 @@ pub data Booking { batch: Batch, mix: Int, stay: Stay?, load: Int, deck: Size, c
 pub fn Booking.is_pushed_back(self) -> Bool { @mix > @batch.mix }
 
 pub fn Booking.unload(self) -> Int { @load + @batch.dough.bake }
-
-// The batch is mixed no earlier than was asked, and is neither underproofed nor overproofed.
-spec fn is_well_timed(booking: Booking) -> Bool {
-  dough = booking.batch.dough
-  booking.mix >= booking.batch.mix and match booking.stay {
-    none => dough.proof <= booking.load - booking.mix <= dough.proof + dough.tolerance
-    some(stay) => booking.mix <= stay.start < booking.load
-      and proofing.is_within_tolerance(
-        dough,
-        stay.start - booking.mix,
-        booking.load - stay.start,
-        stay.slowdown,
-      )
-  }
-}
-
-// The bakery has what's booked, and the deck is set to the dough's temperature.
-spec fn fits_bakery(day: Plan, booking: Booking) -> Bool {
-  booking.deck < day.decks.size
-    and day.decks[booking.deck].temperature == booking.batch.dough.temperature
-    and booking.cart < day.carts
-    and if booking.stay is some(stay) {
-      day.cooler is some(cooler) and stay.slowdown == cooler.slowdown
-    }
-}
-
-// The two never have the same deck or the same cart at one time.
-spec fn never_meet(a: Booking, b: Booking) -> Bool {
-  bake_apart = a.load + a.batch.dough.bake <= b.load or b.load + b.batch.dough.bake <= a.load
-  bake_apart or (a.deck != b.deck and a.cart != b.cart)
-}
-
-spec fn is_cooling(booking: Booking, minute: Int) -> Bool {
-  booking.stay is some(stay) and stay.start <= minute < booking.load
-}
-
-spec fn count_cooling(bookings: [Booking], minute: Int) -> Int {
-  bookings.count(booking => is_cooling(booking, minute))
-}
-
-spec fn cooler_places(day: Plan) -> Int { day.cooler?.places else 0 }
 
 // Books every batch. The one whose tolerance would run out first gets the first choice.
 pub fn book_day(day: Plan) -> List<Booking> {
@@ -72,6 +33,14 @@ pub fn book_day(day: Plan) -> List<Booking> {
     booking.load >= booking.batch.mix + booking.batch.dough.proof
   }
 
+  // Each batch makes the best of what's left by those whose tolerances run out sooner.
+  claim every j in 0..result.size {
+    every i in 0..j { deadline(result[i].batch) <= deadline(result[j].batch) }
+  }
+
+  claim every i, booking in result { has_first_slot(day, result[..i], booking) }
+  claim every i, booking in result { is_least_disturbed(day, result[..i], booking) }
+
   var diary = Diary {
     decks: List.filled(day.decks.size, Calendar()),
     carts: List.filled(day.carts, Calendar()),
@@ -88,7 +57,11 @@ pub fn book_day(day: Plan) -> List<Booking> {
       diary.cooler.at(minute) == count_cooling(bookings, minute) <= cooler_places(day)
     }
 
-    booking = diary.find_booking(day, batch)
+    invariant diary.lists_only(bookings)
+    invariant every i, booking in bookings { has_first_slot(day, bookings[..i], booking) }
+    invariant every i, booking in bookings { is_least_disturbed(day, bookings[..i], booking) }
+
+    booking = diary.find_booking(day, batch, proof_only(bookings))
     diary.enter(booking)
     bookings.push(booking)
   }
@@ -120,10 +93,30 @@ spec fn Diary.lists(self, booking: Booking) -> Bool {
     and @carts[booking.cart].lists(booking.load, unload)
 }
 
-fn Diary.find_booking(self, day: Plan, batch: Batch) -> Booking {
+spec fn Diary.lists_only(self, bookings: [Booking]) -> Bool {
+  (every deck, booked in @decks {
+    every span in booked.spans {
+      any booking in bookings { booking.deck == deck and is_bake(span, booking) }
+    }
+  })
+    and every cart, booked in @carts {
+      every span in booked.spans {
+        any booking in bookings { booking.cart == cart and is_bake(span, booking) }
+      }
+    }
+}
+
+spec fn is_bake(span: Span, booking: Booking) -> Bool {
+  span.start == booking.load and span.end == booking.load + booking.batch.dough.bake
+}
+
+fn Diary.find_booking(self, day: Plan, batch: Batch, earlier: ProofOnly<List<Booking>>) -> Booking {
+  proved require @lists_only(earlier)
+  proved require every minute: Int { @cooler.at(minute) == count_cooling(earlier, minute) }
   proved require @is_for(day) and plan.has_deck_for(day.decks, batch.dough)
   claim result.batch == batch and is_well_timed(result) and fits_bakery(day, result)
-  claim @has_room_for(result)
+  claim @has_room_for(result) and has_first_slot(day, earlier, result)
+  claim is_least_disturbed(day, earlier, result)
   claim every minute: Int {
     if is_cooling(result, minute) { @cooler.at(minute) < cooler_places(day) }
   }
@@ -137,6 +130,10 @@ fn Diary.enter(edit self, booking: Booking) {
   claim @lists(booking)
   claim every other: Booking {
     if (old self).lists(other) { @lists(other) }
+  }
+
+  claim every earlier: List<Booking> {
+    if (old self).lists_only(earlier) { @lists_only(earlier + [booking]) }
   }
 
   claim @decks.size == old @decks.size and @carts.size == old @carts.size

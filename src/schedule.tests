@@ -31,6 +31,13 @@ test "the batch that can wait gives way to the one that can't" {
     == ["b 04:00-05:00 deck 0 cart 0", "a 04:00-05:40 deck 0 cart 0"]
 }
 
+test "batches whose tolerances run out together choose in the plan's order" {
+  expect summary("{one_deck}; batch z of rye mix 4:35; batch a of bun mix 4:00")
+    == ["z 04:35-05:35 deck 0 cart 0", "a 04:00-05:00 deck 0 cart 0"]
+  expect summary("{one_deck}; batch z of rye mix 4:00; batch a of rye mix 4:00")
+    == ["z 04:00-05:00 deck 0 cart 0", "a 04:40-05:40 deck 0 cart 0"]
+}
+
 test "a free deck is no use without a cart" {
   rest = "deck top at 230; deck low at 180; batch a of rye mix 4:00; batch b of pie mix 4:00"
   expect summary("carts 2; {rest}")
