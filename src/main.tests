@@ -3,6 +3,8 @@ import server/scenarios {
   CommandResult, check_all_or_nothing, read_file_bytes, run_command, start_command, wait,
   write_file,
 }
+import ./plain_timeline
+import ./sample_plans { Sample }
 
 const morning_plan: [u8] = embed "../examples/morning.plan"
 const morning_timeline: [u8] = embed "../examples/morning.timeline"
@@ -22,6 +24,24 @@ test "a plan is read from a file or from standard input" with scenarios {
   with_tool(() => {
     expect run_command("plan") == expected
     expect run_command("-", input: morning_plan) == expected
+  })
+}
+
+test "any day's timeline is the one that's written out minute by minute" (sample: Sample)
+    with scenarios {
+  day = sample.to_plan()
+  expected = plain_timeline.timeline_text(day, schedule.book_day(day))
+  with_tool(() => {
+    expect run_command("-", input: plain_timeline.plan_text(day))
+      == CommandResult { stdout: expected }
+  })
+}
+
+test "names line up by their width on the screen" with scenarios {
+  with_tool(() => {
+    plan = "{bakery}\nbatch 食パン of rye mix 4:00\nbatch b of rye mix 4:40"
+    expect run_command("-", input: plan).stdout
+      .starts_with("04:00  食パン  mix rye\n04:40  b       mix rye\n")
   })
 }
 
