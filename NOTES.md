@@ -36,8 +36,8 @@
 - A mix is pushed back so far that the proof ends just as the batch is loaded.
 - Within a minute, the timeline lists unloading, then loading, push-backs, mixing and cooling.
 - The timeline rounds a proof down to whole minutes. The tolerance is judged on the exact figure.
-- A plan is refused if it repeats a name or a setting, has a control character outside a comment,
-  or has a batch whose temperature no deck is set to.
+- A plan is refused if it repeats a name or a setting, has a control character outside a comment
+  (a tab counts as a space), or has a batch whose temperature no deck is set to.
 - A number in a plan is at most 1,000,000, and a `+DAYS` at most 65,535, only so that nothing can
   overflow.
 - Times know nothing of time zones or of a change to summer time.

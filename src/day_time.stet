@@ -37,6 +37,8 @@ test parse {
   "0400"    => none
 }
 
+expect parse("23:59+65535") == 65_536 * 1440 - 1 and parse("00:00+65536") is none
+
 test format {
   270  => "04:30"
   1439 => "23:59"

@@ -22,20 +22,18 @@ pub fn parse(text: Str) -> Plan {
   var draft = Draft {}
   for index, line in text.trim_prefix("\u{feff}").lines() {
     (content, _comment) = line.cut('#')
-    draft.add(index + 1, content.words().list()) catch e {
-      fail Mistake { line: index + 1, message: e.message }
-    }
+    draft.add(index + 1, content) catch e { fail Mistake { line: index + 1, message: e.message } }
   }
 
   draft.finish()
 }
 
-fn Draft.add(edit self, line: Int, words: [Str]) {
-  if words.any(word => word.char_list().any(c => c.is_unsafe_to_print())) {
+fn Draft.add(edit self, line: Int, content: Str) {
+  if content.char_list().any(c => c != '\t' and c.is_unsafe_to_print()) {
     fail BadLine { message: "the line has a control character" }
   }
 
-  match words {
+  match content.words().list() {
     [] => {}
     ["deck", name, "at", temperature] => {
       refuse_repeat(@decks.has(name), "deck {name}")

@@ -42,6 +42,34 @@ test "a number outside its range is refused" {
     == "4: the proof has to be a whole number from 1 to 1000000, but is {bad}"
 }
 
+// Each number that a plan has, with its least value and a `?` in its place.
+const numbers: List<(Int, Text)> = [
+  (1, "carts ?"),
+  (1, "carts 1\ndeck low at ?"),
+  (1, "carts 1\ncooler holds ? slows 2"),
+  (2, "carts 1\ncooler holds 1 slows ?"),
+  (1, "carts 1\ndough bun proof ? tolerance 0 bake 1 at 1"),
+  (0, "carts 1\ndough bun proof 1 tolerance ? bake 1 at 1"),
+  (1, "carts 1\ndough bun proof 1 tolerance 0 bake ? at 1"),
+  (1, "carts 1\ndough bun proof 1 tolerance 0 bake 1 at ?"),
+]
+
+test "every number is accepted at both ends of its range, and refused just beyond them" {
+  for (least, text) in numbers {
+    for n in [least, 1_000_000] { expect parse(text.replace("?", "{n}")) succeeds }
+    for n in [least - 1, 1_000_001] {
+      expect parse(text.replace("?", "{n}")) fails Mistake { line: some(_), .. }
+    }
+  }
+}
+
+test "a tab is a space, and any other control character is only allowed in a comment" {
+  expect complaint("batch\ta of rye mix 4:00") == "accepted"
+  control = each("\u{0}", "\u{b}", "\u{c}", "\r", "\u{7f}", "\u{85}")
+  expect complaint("batch a {control} of rye mix 4:00") == "4: the line has a control character"
+  expect complaint("batch a of rye mix 4:00 # a {control} b") == "accepted"
+}
+
 test "a dough needs a deck at its temperature only if there's a batch of it" {
   bun = "dough bun proof 30 tolerance 0 bake 10 at 180"
   expect complaint(bun) == "accepted"
