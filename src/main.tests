@@ -1,7 +1,7 @@
 // These tests run the real main on a simulated machine.
 import server/scenarios {
-  CommandResult, check_all_or_nothing, read_file_bytes, run_command, start_command, wait,
-  write_file,
+  CommandResult, check_all_or_nothing, move_clock, read_file_bytes, run_command, start_command,
+  wait, write_file,
 }
 import ./plain_timeline
 import ./sample_plans { Sample }
@@ -93,6 +93,24 @@ test "--minute calls out each step when it's due, and ends with the same timelin
     wait(119m)
     expect process.exit_code() is none
     expect process.wait_for_exit(1m) == 0 and process.stdout().bytes == morning_timeline
+  })
+}
+
+test "--minute catches up when the computer wakes, with the times that were due" with scenarios {
+  with_tool(() => {
+    process = start_command("plan --minute 1m")
+    wait(1m)
+    move_clock(64m)  // The date moves on during a sleep, but timers don't.
+    wait(11s)
+    expect morning_timeline.starts_with(process.stdout())
+    expect process.stdout().ends_with("05:05  baguette-2  move to the cooler until 05:25\n")
+
+    // The next step is at 05:15, and the sleep hasn't made it late.
+    wait(9m + 48s)
+    expect not process.stdout().contains("05:15")
+    wait(2s)
+    expect process.stdout().ends_with("with cart 2, proofed 75 min\n")
+    expect process.wait_for_exit(2h) == 0 and process.stdout().bytes == morning_timeline
   })
 }
 

@@ -1,0 +1,16 @@
+#!/bin/sh
+# Runs a plan whose numbers are as large as they may be, to show that nothing overflows.
+set -eu
+
+awk 'BEGIN {
+  print "deck top at 1000000"
+  print "carts 1000000"
+  print "cooler holds 1000000 slows 1000000"
+  print "dough slow proof 1000000 tolerance 1000000 bake 1000000 at 1000000"
+  for (i = 0; i < 100; i++) print "batch b" i " of slow mix 23:59+65535"
+}' > plan
+"$PROGRAM" plan > timeline
+
+# The deck is busy for 100 bakes from the end of the first proof, and only two batches can wait.
+echo '100 batches done by 21:19+135674: 98 cooled, 0 pushed back.' > expected
+tail -n 1 timeline | diff expected -
