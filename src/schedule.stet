@@ -49,15 +49,15 @@ pub fn book_day(day: Plan) -> List<Booking> {
 
   var bookings = List<Booking>()
   for batch in day.batches.sorted_by(last_load) {
-    invariant diary.is_for(day)
-
     // So a booking that the diary has room for can't meet an earlier one.
     invariant every booking in bookings { diary.lists(booking) }
+
+    // So whatever the diary has no room for is really taken by an earlier booking.
+    invariant diary.lists_only(bookings)
     invariant every minute: Int {
       diary.cooler.at(minute) == count_cooling(bookings, minute) <= cooler_places(day)
     }
 
-    invariant diary.lists_only(bookings)
     invariant every i, booking in bookings { has_first_slot(day, bookings[..i], booking) }
     invariant every i, booking in bookings { is_least_disturbed(day, bookings[..i], booking) }
 
