@@ -62,26 +62,54 @@ and four minutes in it proof as much as one outside. For a time after the next m
 
 ## What's proved, and what isn't
 
-**Proved,** for every schedule that it makes:
+**Proved,** for every schedule that it makes (the rules are in src/schedule_rules.stet):
 - Each batch is booked exactly once, and is mixed no earlier than the plan asks.
 - At its load, a batch's proof has run at least its minimum and at most that plus its tolerance,
   counting the cooler's slower minutes.
 - Its deck is set to its temperature.
 - No deck or cart is booked for two batches at once, and the cooler is never overfull.
+- Batches choose in the order that their tolerances would run out. Each gets the first minute after
+  its proof at which those before it left a suitable deck and a cart free for its whole bake, and
+  the first such deck and cart.
+- A batch is cooled only if that minute is past its tolerance, and for no longer than it needs.
+- A mix is pushed back only if that minute is past its tolerance, and those before it left no room
+  in the cooler for a stay that would save it. Its proof then ends just at its load.
 
-**Proved** of a batch's task:
-- A claim takes both the deck and the cart or neither, and only after it has found both free and
-  the deck at the temperature that it asks for.
-- It releases its deck and its cart before it reports that it's done.
+Scheduling is also proved never to run forever. That it doesn't stop with an error instead, such as
+an overflow, is only tested. The proofs start from the plan as it was read.
 
-**Checked as it runs:** at every load, the proof is timed again by the clock, and the program stops
-with an error rather than load a batch outside its tolerance, or without its deck and cart.
+**Proved** of the batches' tasks:
+- On a day that runs to its end, each booking has one task, which reports each of its steps once,
+  in its own batch's name.
+- A task asks only for the deck, the cart and the temperature that it was booked with.
+- A claim takes both or neither, in that batch's name, and only after it has found the deck free and
+  at that temperature, and the cart to be a cart and free. It's refused only if one of those isn't
+  so. Nothing else takes a deck or a cart, and they're only freed as a pair.
+- A task has taken its booked deck and cart, and not let go of them, when it reports the load. It
+  has freed both before it reports the unloading or that it's done, and claims nothing afterward.
+- The decks and carts start out free and as the plan gives them, and each remembers who took it.
+
+These are about what one task asks and is told. That other tasks don't get in its way is only tested.
+
+**Proved** of the timeline:
+- It goes by the same plan and bookings as the tasks, and has a line for each step that it's given,
+  with that step's time and its batch's name. The journal between them loses and repeats no step.
+- A load names the booked deck, its temperature and the booked cart, and an unloading that deck and
+  cart. So they name what the task took.
+
+**Checked as it runs:** at every load, the proof is timed again from the minutes reported for the
+mix, the move to the cooler and the load. The program stops with an error rather than report a load
+outside its tolerance, or without its deck and cart. It's proved that no load gets past those
+checks. That a real schedule never trips them is only tested.
 
 **Only tested:**
-- That the tasks keep to the schedule, that decks and carts keep track of who has them, and that no
-  other task gets in between finding a pair free and taking it. Simulations run the tasks in many
-  orders, and check at every step that no deck or cart has two batches, and that no batch has one
-  without the other.
-- That scheduling always finishes, that a batch gets the first slot that's left, and that it's
-  cooled or pushed back only if that slot is past its tolerance.
-- Reading the plan, the timeline's wording, `--out` and `--minute`.
+- That the bakery's clock wakes each task at its minute, so that the tasks keep to the schedule and
+  the day ends, and that no other task gets in between finding a pair free and taking it.
+  Simulations run the tasks in many orders. They check at every step that no deck or cart has two
+  batches and that no batch has one without the other, and that each load and unloading line names
+  what the batch held.
+- That the plan's order breaks a tie between batches.
+- That every step gets from the journal to the output, the order of the lines, how a time is
+  written, the wording of the other lines, and the summary. The whole output for generated plans is
+  compared with a plain version's.
+- Reading the plan, `--out` and `--minute`.
