@@ -89,7 +89,7 @@ an overflow, is only tested. The proofs start from the plan as it was read.
   has freed both before it reports the unloading or that it's done, and claims nothing afterward.
 - The decks and carts start out free and as the plan gives them, and each remembers who took it.
 
-These are about what one task asks and is told. That other tasks don't get in its way is only tested.
+These are about what one task asks and is told. That no other task gets in its way is only tested.
 
 **Proved** of the timeline:
 - It goes by the same plan and bookings as the tasks, and has a line for each step that it's given,

@@ -54,7 +54,9 @@ fn run_batch(day: Plan, batch: Size, booking: Booking) {
   // It has its deck and its cart by the time that it reports the load.
   claim before Journal.record(event) {
     if event.step is :loaded(_) {
-      has_booked_pair(day, batch, booking) and Hold.release never called
+      has_booked_pair(day, batch, booking)
+        and Hold.release never called
+        and Stations.vacate never called
     }
   }
 
