@@ -46,6 +46,36 @@ test "a free deck is no use without a cart" {
     == ["b 04:00-05:00 deck 1 cart 0", "a 04:30-05:30 deck 0 cart 0"]
 }
 
+// When d's proof ends, its deck and a's cart are idle. c can have the cart that b frees.
+test "a batch isn't pushed back while a deck and a cart stand idle" {
+  expect summary("""
+    deck top at 230; deck low at 180; carts 2
+    batch a of pie mix 4:00; batch b of rye mix 4:00
+    batch c of rye mix 4:00; batch d of pie mix 4:30
+    """)
+    == [
+      "a 04:00-05:00 deck 1 cart 0",
+      "b 04:00-05:00 deck 0 cart 1",
+      "c 04:40-05:40 deck 0 cart 1",
+      "d 04:30-05:30 deck 1 cart 0",
+    ]
+}
+
+// When d's proof ends, a's deck is idle. c can have the deck that b frees.
+test "a batch doesn't wait for a deck when another at the same temperature would do" {
+  expect summary("""
+    deck top at 230; deck low at 230; carts 9; dough loaf proof 60 tolerance 45 bake 30 at 230
+    batch a of rye mix 4:00; batch b of rye mix 4:20
+    batch c of rye mix 5:00; batch d of loaf mix 4:40
+    """)
+    == [
+      "a 04:00-05:00 deck 0 cart 0",
+      "b 04:20-05:20 deck 1 cart 1",
+      "c 05:00-06:00 deck 1 cart 1",
+      "d 04:40-05:40 deck 0 cart 0",
+    ]
+}
+
 const three_ryes = "batch a of rye mix 4:00; batch b of rye mix 4:00; batch c of rye mix 4:00"
 
 test "the cooler is used before a mix is pushed back, as far as it has room" {
