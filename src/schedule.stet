@@ -39,6 +39,7 @@ pub fn book_day(day: Plan) -> List<Booking> {
   }
 
   claim every i, booking in result { has_first_slot(day, result[..i], booking) }
+  claim every i, booking in result { waits_only_for_room(day, result[..i], booking) }
   claim every i, booking in result { is_least_disturbed(day, result[..i], booking) }
 
   var diary = Diary {

@@ -119,23 +119,16 @@ fn bakes_at(booking: Booking, minute: Int) -> Bool {
   booking.load <= minute < booking.load + booking.batch.dough.bake
 }
 
-// Whether a suitable deck and a cart were both left free by `others` for a bake from `load`.
+// Whether `others` left a suitable deck and a cart to spare in every minute of a bake from `load`.
 fn could_load(day: Plan, others: [Booking], dough: Dough, load: Int) -> Bool {
-  var decks = Set<Int>(), carts = Set<Int>()
+  decks = day.decks.count(deck => deck.temperature == dough.temperature)
   for minute in load..load + dough.bake {
-    for other in others.filter(other => bakes_at(other, minute)) {
-      decks.add(other.deck)
-      carts.add(other.cart)
-    }
+    baking = others.filter(other => bakes_at(other, minute))
+    alike = baking.count(other => other.batch.dough.temperature == dough.temperature)
+    if baking.size >= day.carts or alike >= decks { return false }
   }
 
-  for index, deck in day.decks {
-    if deck.temperature == dough.temperature and not decks.has(index) {
-      return carts.size < day.carts
-    }
-  }
-
-  false
+  true
 }
 
 fn cools_at(booking: Booking, minute: Int) -> Bool {

@@ -82,6 +82,38 @@ spec fn has_first_slot(day: Plan, earlier: [Booking], booking: Booking) -> Bool 
     }
 }
 
+spec fn is_baking(booking: Booking, minute: Int) -> Bool {
+  booking.load <= minute < booking.load + booking.batch.dough.bake
+}
+
+spec fn count_baking(bookings: [Booking], minute: Int) -> Int {
+  bookings.count(booking => is_baking(booking, minute))
+}
+
+spec fn count_baking_at(bookings: [Booking], temperature: Int, minute: Int) -> Int {
+  bookings.count(booking => {
+    booking.batch.dough.temperature == temperature and is_baking(booking, minute)
+  })
+}
+
+spec fn count_decks_at(day: Plan, temperature: Int) -> Int {
+  day.decks.count(deck => deck.temperature == temperature)
+}
+
+// The `earlier` bookings need all the carts in this minute, or all the decks at this temperature.
+spec fn is_full(day: Plan, earlier: [Booking], temperature: Int, minute: Int) -> Bool {
+  count_baking(earlier, minute) >= day.carts
+    or count_baking_at(earlier, temperature, minute) >= count_decks_at(day, temperature)
+}
+
+// Any sooner bake would run into a minute that's full, whichever decks and carts the others had.
+spec fn waits_only_for_room(day: Plan, earlier: [Booking], booking: Booking) -> Bool {
+  Batch { dough, mix, .. } = booking.batch
+  every sooner in mix + dough.proof..booking.load {
+    any minute in sooner..sooner + dough.bake { is_full(day, earlier, dough.temperature, minute) }
+  }
+}
+
 // Mixed on time, and in the cooler from `start` until its load, it would be properly proofed.
 spec fn would_proof(booking: Booking, start: Int, slowdown: Int) -> Bool {
   Batch { dough, mix, .. } = booking.batch
