@@ -4,7 +4,7 @@ import ./calendar { Span }
 
 // The minutes at which batches come in and leave.
 pub type Occupancy { arrivals: List<Int> = [], departures: List<Int> = [] }
-  claim @arrivals.is_sorted() and @departures.is_sorted()
+  claim @arrivals.is_sorted() and @departures.is_sorted() and @arrivals.size == @departures.size
 
 pub fn Occupancy.new() -> Occupancy {
   claim every minute: Int { result.at(minute) == 0 }
@@ -17,6 +17,29 @@ pub spec fn Occupancy.at(self, minute: Int) -> Int {
 }
 
 spec fn up_to(minutes: [Int], last: Int) -> Int { minutes.count(minute => minute <= last) }
+
+// No batch is here from this minute on.
+pub spec fn Occupancy.empty_from(self) -> Int { @departures.last() else 0 }
+
+// Returns the first minute, at `earliest` or later, from which there's room for `length` minutes.
+pub fn Occupancy.next_room(self, earliest: Int, length: Int, places: Int) -> Int {
+  require length > 0 and places > 0
+  claim earliest <= result <= max(earliest, @empty_from())
+  claim every minute in result..result + length { @at(minute) < places }
+  claim every sooner in earliest..result {
+    any minute in sooner..sooner + length { @at(minute) >= places }
+  }
+
+  var start = earliest
+  for left in count_up_to(@departures, earliest)..@arrivals.size - places + 1 {
+    // While only `left` batches have left, it's full from this arrival until the next departure.
+    full = Span { start: @arrivals[left + places - 1], end: @departures[left] }
+    if start + length <= full.start { break }
+    if full.start < full.end { start = full.end }
+  }
+
+  start
+}
 
 pub fn Occupancy.has_room(self, span: Span, places: Int) -> Bool {
   require places > 0
