@@ -25,9 +25,11 @@
 
 ## Other rules
 - Batches whose tolerances would run out in the same minute choose in the plan's order.
-- A booking is never moved to suit a later one, so the day isn't always the shortest possible.
-- Of the decks and carts that are free soonest, a batch gets the first deck in the plan and the
-  lowest cart.
+- A batch's times are never moved to suit one that chooses later, so the day isn't always the
+  shortest possible.
+- Carts are all alike, and so are decks at one temperature. A batch can be loaded if one of each is
+  to spare in every minute of its bake. It keeps the first deck in the plan and the lowest cart that
+  are free at its load. Batches that are loaded in one minute get them in the order that they chose.
 - A deck, a cart or a place in the cooler can go to the next batch in the minute that it's freed.
 - The cooler's places are all alike. It takes a batch if it has room in every minute of the stay.
 - A stay in the cooler is one stretch of whole minutes that ends at the load, and is as short as it

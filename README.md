@@ -69,11 +69,12 @@ and four minutes in it proof as much as one outside. For a time after the next m
 - Its deck is set to its temperature.
 - No deck or cart is booked for two batches at once, and the cooler is never overfull.
 - Batches choose in the order that their tolerances would run out. Each gets the first minute after
-  its proof at which those before it left a suitable deck and a cart free for its whole bake, and
-  the first such deck and cart.
+  its proof from which those before it left a suitable deck and a cart to spare for its whole bake.
 - A batch is cooled only if that minute is past its tolerance, and for no longer than it needs.
 - A mix is pushed back only if that minute is past its tolerance, and those before it left no room
   in the cooler for a stay that would save it. Its proof then ends just at its load.
+- Decks and carts are handed out once the times are settled. There's always one of each for a load,
+  and it gets the first suitable deck and the lowest cart that no other batch has in that minute.
 
 Scheduling is also proved never to run forever. That it doesn't stop with an error instead, such as
 an overflow, is only tested. The proofs start from the plan as it was read.

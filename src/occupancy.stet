@@ -1,6 +1,8 @@
-// How many batches are in the cooler at each minute. Its places are all alike, so only the number
-// matters, and not which batch has which.
-import ./calendar { Span }
+// How many of a set of places are in use at each minute: the carts, the decks at one temperature,
+// or the room in the cooler. They're all alike, so only the number matters, and not who has which.
+
+// The minutes from `start` up to, but not including, `end`. So one span can begin as another ends.
+pub data Span { start: Int, end: Int }
 
 // The minutes at which batches come in and leave.
 pub type Occupancy { arrivals: List<Int> = [], departures: List<Int> = [] }
