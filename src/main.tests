@@ -151,6 +151,13 @@ test "--out spoils neither the plan, nor the last timeline if the plan is wrong"
   })
 }
 
+test "--out doesn't overwrite a plan that came through a pipe" with scenarios {
+  with_tool(() => {
+    expect run_command("- --out plan", input: morning_plan).exit_code == 2
+    expect read_file_bytes("plan") is some(plan) and plan == morning_plan
+  })
+}
+
 test "whatever fails, the saved timeline is the old one or the new one" with scenarios {
   with_tool(() => {
     write_file("posted", "yesterday")

@@ -42,6 +42,10 @@ diff expected out
 expect_exit 2 "$PROGRAM" - --out plan < plan
 expect_text err 'would overwrite the plan'
 
+ln -s loop loop
+expect_exit 3 "$PROGRAM" plan --out loop
+expect_text err "couldn't write the timeline"
+
 expect_exit 2 "$PROGRAM" missing
 expect_text err 'no such file or folder'
 
