@@ -1,7 +1,7 @@
 // These tests run the real main on a simulated machine.
 import server/scenarios {
-  CommandResult, check_all_or_nothing, move_clock, read_file_bytes, run_command, start_command,
-  wait, write_file,
+  CommandResult, check_all_or_nothing, main_host, move_clock, read_file_bytes, run_command,
+  start_command, wait, write_file,
 }
 import ./plain_timeline
 import ./sample_plans { Sample }
@@ -155,6 +155,29 @@ test "--out doesn't overwrite a plan that came through a pipe" with scenarios {
   with_tool(() => {
     expect run_command("- --out plan", input: morning_plan).exit_code == 2
     expect read_file_bytes("plan") is some(plan) and plan == morning_plan
+  })
+}
+
+test "however any plan is given, --out leaves its file alone" (sample: Sample) with scenarios {
+  text = plain_timeline.plan_text(sample.to_plan())
+
+  // A filter in the pipeline may have changed it on the way.
+  (operand, input) = each(("today", ""), ("-", text), ("-", "{text}\ndeck spare at 200"))
+  with_tool(() => {
+    write_file("today", text)
+    expect run_command("{operand} --out today", input: input).exit_code == 2
+    expect read_file_bytes("today") is some(kept) and kept == text.bytes
+  })
+}
+
+test "however the plan is given, an --out that can't be written exits with 3" with scenarios {
+  operand = each("plan", "-")
+  out = each("nowhere/posted", "plan/posted", "folder", "locked", "x".repeat(300))
+  with_tool(() => {
+    write_file("folder/posted", "yesterday")
+    write_file("locked", "yesterday")
+    main_host().edit_disk(disk => disk.denied.push("locked"))
+    expect run_command("{operand} --out {out}", input: morning_plan).exit_code == 3
   })
 }
 
