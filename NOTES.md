@@ -45,4 +45,5 @@
 - Times know nothing of time zones or of a change to summer time.
 - If `--minute` falls behind, as after the computer has slept, it prints the missed steps at once,
   with the times at which they were due.
-- `--out` refuses to overwrite the plan, and replaces its file whole or not at all.
+- `--out` refuses to overwrite a file that holds a valid plan, this day's or another's, or one that
+  it can't read to find out. It replaces any other file whole or not at all.

@@ -46,32 +46,25 @@ spec fn is_schedule(day: Plan, plan: Plan, bookings: [schedule.Booking]) -> Bool
 }
 
 fn run(options: Options, day: Plan) {
+  out = options.out?.path()
+  if out is some(path) and holds_plan(path) {
+    fail cli.invalid("sequencer", "--out would overwrite a plan")
+  }
+
   // The lead posts the timeline before the day starts, so saving it never waits for --minute.
-  if options.out is not none or options.minute is none {
-    io.save_or_print(options.out?.path(), add => write_timeline(day, 0s, add))
+  if out is not none or options.minute is none {
+    io.save_or_print(out, add => write_timeline(day, 0s, add))
   }
 
   if options.minute is some(length) { write_timeline(day, length, lines => io.write_stdout(lines)) }
 }
 
-fn read_plan(options: Options) -> List<u8> {
-  if options.plan.path() is some(path) {
-    refuse_overwrite(io.stat(path), options.out)
-    return io.reader(path).read_all()
-  }
-
-  redirected = io.open_stdin() else return io.read_stdin()
-  refuse_overwrite(redirected.stat(), options.out)
-  redirected.read_all()
-}
-
-fn refuse_overwrite(plan: system.Stat?, out: cli.File?) {
-  if plan is some(source)
-      and out is some(file)
-      and io.stat(file.path()) is some(target)
-      and source.is_same_file(target) {
-    fail cli.invalid("sequencer", "--out would overwrite the plan")
-  }
+// This goes by what the file holds, since a plan that comes through a pipe doesn't say where from.
+fn holds_plan(path: Path) -> Bool {
+  if io.stat(path)?.kind != :file { return false }
+  text = io.read_text(path) catch io.Error { reason: :not_utf8, .. } { return false }
+  _ = plan_file.parse(text) catch _ { return false }
+  true
 }
 
 fn report(exit_code: u8, message: Str) -> u8 {
@@ -80,19 +73,18 @@ fn report(exit_code: u8, message: Str) -> u8 {
 
 fn main() -> u8 {
   options = cli.read<Options>("sequencer") catch e { return cli.report(e) }
-  bytes = read_plan(options) catch e {
-    return match e {
-      cli.Error(refusal) => cli.report(refusal)
-      io.Error(reason) => report(2, "{reason}")
-    }
-  }
-
+  bytes = io.reader_or_stdin(options.plan.path()).read_all() catch e { return report(2, "{e}") }
   text = bytes.utf8() else return report(1, "the plan isn't UTF-8 text")
   day = plan_file.parse(text) catch e {
     return report(1, if e.line is some(line) { "line {line}: {e.message}" } else { e.message })
   }
 
-  run(options, day) catch e { return report(3, "couldn't write the timeline: {e}") }
+  run(options, day) catch e {
+    return match e {
+      cli.Error(refusal) => cli.report(refusal)
+      else => report(3, "couldn't write the timeline: {e}")
+    }
+  }
 
   0
 }

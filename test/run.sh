@@ -40,7 +40,7 @@ diff expected posted
 diff expected out
 
 expect_exit 2 "$PROGRAM" - --out plan < plan
-expect_text err 'would overwrite the plan'
+expect_text err 'would overwrite a plan'
 
 ln -s loop loop
 expect_exit 3 "$PROGRAM" plan --out loop
