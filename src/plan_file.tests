@@ -70,6 +70,11 @@ test "a tab is a space, and any other control character is only allowed in a com
   expect complaint("batch a of rye mix 4:00 # a {control} b") == "accepted"
 }
 
+test "a comment that ends with a bare carriage return doesn't swallow the next batch" {
+  expect complaint("batch a of rye mix 4:00 # early\rbatch b of rye mix 5:00")
+    == "4: the line has a control character"
+}
+
 test "a dough needs a deck at its temperature only if there's a batch of it" {
   bun = "dough bun proof 30 tolerance 0 bake 10 at 180"
   expect complaint(bun) == "accepted"
