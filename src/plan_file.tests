@@ -75,6 +75,35 @@ test "a comment that ends with a bare carriage return doesn't swallow the next b
     == "4: the line has a control character"
 }
 
+// Everything that Unicode counts as the end of a line.
+const line_ends: List<Text> = [
+  "\n",
+  "\r\n",
+  "\r",
+  "\u{b}",
+  "\u{c}",
+  "\u{85}",
+  "\u{2028}",
+  "\u{2029}",
+]
+
+type LineEnd = Int where 0 <= it < line_ends.size
+
+test "however its lines end, a plan is refused or has all of its batches" (
+  lines: List<(Bool, LineEnd)>,
+) {
+  var text = "{bakery}\n"
+  for i, (has_comment, end) in lines {
+    text.add("batch b{i} of rye mix 4:00{if has_comment { " # note" } else { "" }}{line_ends[end]}")
+  }
+
+  if lines.all(((_, end)) => line_ends[end].ends_with("\n")) {
+    expect parse(text).batches.size == lines.size
+  } else {
+    expect parse(text) fails Mistake { line: some(_), .. }
+  }
+}
+
 test "a dough needs a deck at its temperature only if there's a batch of it" {
   bun = "dough bun proof 30 tolerance 0 bake 10 at 180"
   expect complaint(bun) == "accepted"
