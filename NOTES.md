@@ -40,6 +40,7 @@
 - The timeline rounds a proof down to whole minutes. The tolerance is judged on the exact figure.
 - A plan is refused if it repeats a name or a setting, has a control character outside a comment
   (a tab counts as a space), or has a batch whose temperature no deck is set to.
+- Lines end with LF or CR LF. Any other kind of line break is refused, even in a comment.
 - A number in a plan is at most 1,000,000, and a `+DAYS` at most 65,535, only so that nothing can
   overflow.
 - Times know nothing of time zones or of a change to summer time.

@@ -21,15 +21,16 @@ type Draft {
 pub fn parse(text: Str) -> Plan {
   var draft = Draft {}
   for index, line in text.trim_prefix("\u{feff}").lines() {
-    (content, _comment) = line.cut('#')
-    draft.add(index + 1, content) catch e { fail Mistake { line: index + 1, message: e.message } }
+    draft.add(index + 1, line) catch e { fail Mistake { line: index + 1, message: e.message } }
   }
 
   draft.finish()
 }
 
-fn Draft.add(edit self, line: Int, content: Str) {
-  if content.char_list().any(c => c != '\t' and c.is_unsafe_to_print()) {
+fn Draft.add(edit self, line: Int, text: Str) {
+  (content, _comment) = text.cut('#')
+  if content.char_list().any(c => c != '\t' and c.is_unsafe_to_print())
+      or text.char_list().any(looks_like_line_end) {
     fail BadLine { message: "the line has a control character" }
   }
 
@@ -68,6 +69,11 @@ fn Draft.add(edit self, line: Int, content: Str) {
     }
     [keyword, ..] => fail BadLine { message: "expected {form_of(keyword)}" }
   }
+}
+
+// An editor may show one of these as a new line. In a comment, it would hide that line from us.
+fn looks_like_line_end(c: Char) -> Bool {
+  c is '\r' | '\u{b}' | '\u{c}' | '\u{85}' | '\u{2028}' | '\u{2029}'
 }
 
 table form_of(keyword: Str) -> Str {

@@ -63,11 +63,13 @@ test "every number is accepted at both ends of its range, and refused just beyon
   }
 }
 
-test "a tab is a space, and any other control character is only allowed in a comment" {
+test "a tab is a space, and only a comment may have a control character that doesn't end a line" {
   expect complaint("batch\ta of rye mix 4:00") == "accepted"
   control = each("\u{0}", "\u{b}", "\u{c}", "\r", "\u{7f}", "\u{85}")
-  expect complaint("batch a {control} of rye mix 4:00") == "4: the line has a control character"
-  expect complaint("batch a of rye mix 4:00 # a {control} b") == "accepted"
+  refusal = "4: the line has a control character"
+  expect complaint("batch a {control} of rye mix 4:00") == refusal
+  expect complaint("batch a of rye mix 4:00 # a {control} b")
+    == if line_ends.has(control) { refusal } else { "accepted" }
 }
 
 test "a comment that ends with a bare carriage return doesn't swallow the next batch" {
