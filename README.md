@@ -82,6 +82,8 @@ an overflow, is only tested. The proofs start from the plan as it was read.
 **Proved** of the batches' tasks:
 - On a day that runs to its end, each booking has one task, which reports each of its steps once,
   in its own batch's name.
+- A task waits for the booked minute before each step up to its load, and for its dough's bake time
+  after the load before it lets go of its deck and cart.
 - A task asks only for the deck, the cart and the temperature that it was booked with.
 - A claim takes both or neither, in that batch's name, and only after it has found the deck free and
   at that temperature, and the cart to be a cart and free. It's refused only if one of those isn't
@@ -109,7 +111,8 @@ checks. That a real schedule never trips them is only tested.
   Simulations run the tasks in many orders. They check at every step that no deck or cart has two
   batches and that no batch has one without the other, and that each load and unloading line names
   what the batch held.
-- That the plan's order breaks a tie between batches.
+- That the plan's order breaks a tie between batches, and which of two batches that are loaded in
+  one minute gets the first deck and cart.
 - That every step gets from the journal to the output, the order of the lines, how a time is
   written, the wording of the other lines, and the summary. The whole output for generated plans is
   compared with a plain version's.

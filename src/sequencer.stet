@@ -77,6 +77,10 @@ fn run_batch(day: Plan, batch: Size, booking: Booking) {
     }
   }
 
+  // It takes no step before it has waited for that step's minute.
+  claim before Journal.record(event) { has_waited_for(event.step, batch, booking) }
+  claim before Hold.release(_) { has_waited_for(:unloaded, batch, booking) }
+
   // No step is left out or taken twice.
   claim if succeeds {
     has_each_step(Journal.record.calls.map(call => call.args.event.step), booking)
@@ -127,6 +131,22 @@ spec fn matches_journal(booking: Booking, progress: Progress, loaded_at: Int) ->
 
 spec fn was_recorded(step: Step, minute: Int) -> Bool {
   any Journal.record(event) returned _ { event.step == step and event.minute == minute }
+}
+
+spec fn has_waited_for(step: Step, batch: Int, booking: Booking) -> Bool {
+  match step {
+    :pushed_back => has_waited_until(batch, booking.batch.mix)
+    :mixed => has_waited_until(batch, booking.mix)
+    :cooled => booking.stay is some(stay) and has_waited_until(batch, stay.start)
+    :loaded(_) => has_waited_until(batch, booking.load)
+    :unloaded | :done => any Journal.record(load) returned _ {
+      load.step is :loaded(_) and has_waited_until(batch, load.minute + booking.batch.dough.bake)
+    }
+  }
+}
+
+spec fn has_waited_until(batch: Int, minute: Int) -> Bool {
+  any shift_clock.wait_until(task, due) returned _ { task == batch and due == minute }
 }
 
 spec fn has_each_step(steps: [Step], booking: Booking) -> Bool {
