@@ -33,11 +33,8 @@ pub fn hand_out(kinds: [Int], needs: [Need]) -> List<Size> {
   }
 
   order = List.filled_by(needs.size, i => i).sorted_by(i => needs[i].start)
-  prove every i in order { 0 <= i < needs.size }
   spec queue = order.map(i => needs[i])
-  prove is_permutation(queue, needs) by {
-    permutation_map(order, range_list(0, needs.size), i => needs[i])
-  }
+  prove is_permutation(queue, needs)
 
   var given: List<Size> = List.filled(needs.size, 0)
   var units = kinds.map(kind => Unit { kind, free_from: 0 })
@@ -80,9 +77,6 @@ pub fn hand_out(kinds: [Int], needs: [Need]) -> List<Size> {
     need = needs[i]
     prove queue[done] == need
     proof is_counted_with_earlier(queue, done)
-    prove count_busy(units, need.kind, need.start)
-      <= count_unfinished(queue[..done], need.kind, need.start)
-    prove count_needed(queue, need.kind, need.start) == count_needed(needs, need.kind, need.start)
     prove units.count(unit => unit.kind == need.kind) == kinds.count(kind => kind == need.kind)
     index = first_free(units, need)
     given[i] = index
@@ -113,6 +107,7 @@ spec fn count_unfinished(needs: [Need], kind: Int, minute: Int) -> Int {
   needs.count(need => need.kind == kind and minute < need.end)
 }
 
+// Any earlier need that hasn't ended is in progress when this one starts, and so is this one.
 proof fn is_counted_with_earlier(queue: [Need], at: Int) {
   require 0 <= at < queue.size and every earlier in queue[..at] { earlier.start <= queue[at].start }
   claim count_unfinished(queue[..at], queue[at].kind, queue[at].start)

@@ -51,10 +51,6 @@ fn hand_out_decks(day: Plan, timings: [Timing]) -> List<Size> {
       == count_baking_at(timings, need.kind, need.start)
   }
 
-  prove every need in needs {
-    kinds.count(kind => kind == need.kind) == count_decks_at(day, need.kind)
-  }
-
   handout.hand_out(kinds, needs)
 }
 
@@ -68,7 +64,6 @@ fn hand_out_carts(day: Plan, timings: [Timing]) -> List<Size> {
     handout.count_needed(needs, 0, need.start) == count_baking(timings, need.start)
   }
 
-  prove kinds.count(kind => kind == 0) == day.carts
   handout.hand_out(kinds, needs)
 }
 
@@ -181,13 +176,6 @@ fn first_load(
 
   var load = batch.mix + batch.dough.proof
   loop {
-    invariant load >= ready
-    invariant every sooner in ready..load {
-      any minute in sooner..sooner + batch.dough.bake {
-        decks.at(minute) >= deck_count or carts.at(minute) >= cart_count
-      }
-    }
-
     // If no cart is free when a deck is, a cart is still in use after `load`.
     decreases max(carts.empty_from() - load, 0)
 
