@@ -5,6 +5,16 @@
   comes first, since it keeps the mix time that the lead asked for. A mix is pushed back only if
   the cooler can't keep the batch until its first chance to bake. Dough can't be unmixed, so both
   are decided before the day starts.
+- **Should a batch use up its tolerance to spare another?** Taken as no: the one whose tolerance
+  runs out first gets its soonest load. With one deck, a rye that may load from 05:10 to 05:20 goes
+  in at 05:10. So a 20-minute bun that's ready at 05:00, and can wait until 05:25, is cooled or
+  pushed back, though loading it first would suit both. The alternative is to search other orders.
+- **Does a pushed-back batch keep its turn?** Taken as yes, so on a full deck one extra batch pushes
+  back each one after it. The alternative is to fit it in after the rest, which moves fewer mixes,
+  but may move that one by hours.
+- **When are two names the same?** Taken as only when they're spelled with the same characters. So
+  `Top` and `top` are two decks, and so are two that look alike, such as `crème` with its accent
+  typed in two ways. The alternative is to refuse those as repeats.
 - **How much does the cooler slow a proof, and how much does it hold?** The plan says. Minutes in
   the cooler count toward the proof at that slower rate, so a batch can't stay there forever.
 - **Can a deck change its temperature during the day?** Taken as no.
