@@ -1,39 +1,36 @@
 # Notes
 
 ## Open questions
-- **When is the cooler used, and when is a mix pushed back?** The spec allows either. The cooler
-  comes first, since it keeps the mix time that the lead asked for. A mix is pushed back only if
-  the cooler can't keep the batch until its first chance to bake. Dough can't be unmixed, so both
-  are decided before the day starts.
-- **Should a batch use up its tolerance to spare another?** Taken as no: the one whose tolerance
-  runs out first gets its soonest load. With one deck, a rye that may load from 05:10 to 05:20 goes
-  in at 05:10. So a 20-minute bun that's ready at 05:00, and can wait until 05:25, is cooled or
-  pushed back, though loading it first would suit both. The alternative is to search other orders.
-- **Does a pushed-back batch keep its turn?** Taken as yes, so on a full deck one extra batch pushes
-  back each one after it. The alternative is to fit it in after the rest, which moves fewer mixes,
-  but may move that one by hours.
-- **When are two names the same?** Taken as only when they're spelled with the same characters. So
-  `Top` and `top` are two decks, and so are two that look alike, such as `crème` with its accent
-  typed in two ways. The alternative is to refuse those as repeats.
-- **How much does the cooler slow a proof, and how much does it hold?** The plan says. Minutes in
-  the cooler count toward the proof at that slower rate, so a batch can't stay there forever.
-- **Can a deck change its temperature during the day?** Taken as no.
-- **How long does a batch keep its cart?** Taken as the whole bake, like its deck. A trip to the
-  cooler needs no cart.
-- **Does the sequencer hear from the bakery floor?** Taken as no. It assumes that each step happens
-  at the minute that it calls for it.
+- **Where does `--minute` begin when the plan has `now`?** Taken as it always has: with the first
+  line, at once. So if `now` is 05:10 and the first step is at 05:15, the lead starts it at 05:15.
+  The alternative is to begin at `now`, and wait for the first step.
+- **Which line is at fault when a step is after `now`?** Taken as a clash between the two, so the
+  later is named first and the message gives the other. The alternative is always the step's.
 
 ## Rules that must always hold
 1. A batch gets its deck and its cart together, or gets neither.
 2. No deck and no cart ever has two batches.
-3. No batch is loaded underproofed or overproofed: its proof has run at least its minimum, and at
-   most its minimum plus its tolerance.
+3. No load is called for underproofed or overproofed: counting the recorded minutes, the batch's
+   proof has run at least its minimum, and at most its minimum plus its tolerance.
 4. A batch only goes on a deck that's set to its bake temperature.
 5. A batch's cart is released before the batch is reported done.
-6. Every batch in the plan is baked once, and is never mixed earlier than the lead asked.
+6. Every batch that isn't done is baked once or reported lost. No mix is called for earlier than the
+   lead asked.
 7. The cooler never has more batches than it holds.
+8. No recorded step is called for again, and nothing is called for before `now`.
+9. No batch is sent to a deck that's down, or to a deck, a cart or a place in the cooler that's still
+   in use.
+10. If the floor did just what the morning's timeline said, replanning gives the same remaining
+    steps, times, decks and carts, apart from "don't mix yet" lines.
 
 ## Other rules
+- The cooler comes before a push-back, since it keeps the mix time that the lead asked for. A mix is
+  pushed back only if the cooler can't keep the batch until its first chance to bake.
+- A batch takes its soonest load, and doesn't use up its tolerance to spare another.
+- A pushed-back batch keeps its turn, so on a full deck one extra batch pushes back each one after it.
+- Two names are the same only if they're spelled with the same characters, so `Top` isn't `top`.
+- A deck keeps its temperature all day.
+- A batch keeps its cart for the whole bake, like its deck. A trip to the cooler needs no cart.
 - Batches whose tolerances would run out in the same minute choose in the plan's order.
 - A batch's times are never moved to suit one that chooses later, so the day isn't always the
   shortest possible.
@@ -46,7 +43,9 @@
   can be. If no such stay gives a proof within the tolerance, which can happen with a tolerance of
   0, the mix is pushed back.
 - A mix is pushed back so far that the proof ends just as the batch is loaded.
-- Within a minute, the timeline lists unloading, then loading, push-backs, mixing and cooling.
+- Within a minute, the timeline lists losses, then unloading, loading, push-backs, mixing and
+  cooling. Lines of one kind are in the order that their batches chose. A batch that's already in
+  the oven has nothing to choose, but keeps its usual turn for this.
 - The timeline rounds a proof down to whole minutes. The tolerance is judged on the exact figure.
 - A plan is refused if it repeats a name or a setting, has a control character outside a comment
   (a tab counts as a space), or has a batch whose temperature no deck is set to.
@@ -58,3 +57,28 @@
   with the times at which they were due.
 - `--out` refuses to overwrite a file that holds a valid plan, this day's or another's, or one that
   it can't read to find out. It replaces any other file whole or not at all.
+
+When the plan says what has happened:
+- Recorded steps stand, even if they were early or late, and a batch's furthest step counts.
+- A done batch holds nothing and has no lines.
+- A loaded batch keeps its deck and cart until its bake ends, and is unloaded then, or at `now` if
+  that's past.
+- A cooled batch stays in the cooler until its first chance once its proof has reached the minimum.
+  Until it has chosen, its place counts as taken. Its load says "from the cooler", even if it only
+  went in at `now`.
+- A mixed batch proofs from the recorded time. It may wait, or be cooled from `now` or later.
+- An unmixed batch whose mix time is before `now` takes the first load that mixing from `now` allows,
+  and is mixed so that its proof ends just then. Unless that's at `now`, it has a "don't mix yet"
+  line at `now`.
+- A deck that's down takes no load before the given time. A batch that's in it finishes baking.
+- A mixed or cooled batch that can't get to its first chance within tolerance is lost. It holds
+  nothing, and has one line at `now`. The exit is still 0.
+- Batches choose in the usual order, by the plan's mix times. If that loses any, they choose again
+  with the mixed and cooled ones first, by recorded mix plus proof plus tolerance. The second answer
+  is kept only if it loses fewer.
+- The columns and the summary go by the lines shown. With no lines, the summary stands alone.
+- These are refused, naming the later line if two clash: a record without `now`, or given twice; an
+  unknown batch, deck or cart; a step after `now` or before that batch's earlier step; `cooled`
+  without `mixed` or a cooler; a load at the wrong temperature; two batches that aren't done on one
+  deck or cart; and more batches still in the cooler than it holds. A done batch's other lines are
+  checked too.
