@@ -1,4 +1,5 @@
-// What the production lead asks for: the bakery's equipment, and the batches to make with it.
+// What the production lead asks for: the bakery's equipment, and the batches to make with it. On a
+// day that's under way, it also says what has happened so far.
 
 // This is far beyond any bakery, and is only here to keep the arithmetic from overflowing.
 pub const max_number = 1_000_000
@@ -21,11 +22,23 @@ pub data Deck { name: Text, temperature: Positive }
 // It takes `slowdown` minutes in the cooler to proof as much as in one minute outside it.
 pub data Cooler { places: Positive, slowdown: Slowdown }
 
-// `mix` is the minute at which the lead would like to mix it.
-pub data Batch { name: Text, dough: Dough, mix: Size }
+// The furthest step that the floor has recorded for a batch.
+pub type Stage = unmixed | done
 
-pub data Plan { decks: List<Deck>, carts: Positive, cooler: Cooler?, batches: List<Batch> }
-  where batches.all(batch => has_deck_for(decks, batch.dough))
+// `mix` is the minute at which the lead would like to mix it.
+pub data Batch { name: Text, dough: Dough, mix: Size, stage: Stage = :unmixed }
+
+// `now` is none for a day that hasn't begun.
+pub data Plan {
+  decks: List<Deck>,
+  carts: Positive,
+  cooler: Cooler?,
+  batches: List<Batch>,
+  now: Size? = none,
+} where batches.all(batch => has_deck_for(decks, batch.dough))
+
+// The first minute in which anything may be called for.
+pub fn Plan.start(self) -> Size { @now else 0 }
 
 pub fn has_deck_for(decks: [Deck], dough: Dough) -> Bool {
   decks.any(deck => deck.temperature == dough.temperature)

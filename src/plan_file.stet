@@ -1,6 +1,8 @@
 // Reads a plan from its text. README.md describes the format.
+part floor_log
+
 import ./day_time
-import ./plan { Batch, Cooler, Deck, Dough, Plan, Positive, Slowdown, Whole }
+import ./plan { Batch, Cooler, Deck, Dough, Plan, Positive, Slowdown, Stage, Whole }
 
 // `line` is none for a mistake in the plan as a whole.
 pub data Mistake { line: Int?, message: Text }
@@ -16,6 +18,7 @@ type Draft {
   batches: Map<Text, BatchLine> = Map(),
   carts: Positive? = none,
   cooler: Cooler? = none,
+  floor: FloorLog = FloorLog {},
 }
 
 pub fn parse(text: Str) -> Plan {
@@ -63,9 +66,16 @@ fn Draft.add(edit self, line: Int, text: Str) {
     }
     ["batch", name, "of", dough, "mix", at] => {
       refuse_repeat(@batches.has(name), "batch {name}")
-      mix = day_time.parse(at)
-        else fail BadLine { message: "expected a time such as 04:30 or 01:30+1, but found {at}" }
-      @batches[name] = BatchLine { line, dough, mix }
+      @batches[name] = BatchLine { line, dough, mix: time_of(at) }
+    }
+    ["now", at] => {
+      refuse_repeat(@floor.now is not none, "now")
+      @floor.now = Stamp { line, minute: time_of(at) }
+    }
+    ["done", name] => {
+      edit history = @floor.history_of(name, line)
+      refuse_repeat(history.is_done, "done {name}")
+      history.is_done = true
     }
     [keyword, ..] => fail BadLine { message: "expected {form_of(keyword)}" }
   }
@@ -82,7 +92,9 @@ table form_of(keyword: Str) -> Str {
   "cooler" => "cooler holds BATCHES slows TIMES"
   "dough"  => "dough NAME proof MINUTES tolerance MINUTES bake MINUTES at DEGREES"
   "batch"  => "batch NAME of DOUGH mix HH:MM"
-  else     => "a line that begins with deck, carts, cooler, dough or batch"
+  "now"    => "now HH:MM"
+  "done"   => "done BATCH"
+  else     => "a line that begins with deck, carts, cooler, dough or batch, or with now or done"
 }
 
 fn refuse_repeat(is_repeat: Bool, what: Str) {
@@ -98,7 +110,13 @@ fn number(what: Str, word: Str, least: Whole) -> Whole {
   }
 }
 
+fn time_of(word: Str) -> Size {
+  day_time.parse(word)
+    else fail BadLine { message: "expected a time such as 04:30 or 01:30+1, but found {word}" }
+}
+
 fn Draft.finish(self) -> Plan {
+  @check_floor_log()
   decks = @decks.values()
   var batches = List<Batch>()
   for name, entry in @batches {
@@ -109,9 +127,9 @@ fn Draft.finish(self) -> Plan {
       fail Mistake { line: entry.line, message }
     }
 
-    batches.push(Batch { name, dough, mix: entry.mix })
+    batches.push(Batch { name, dough, mix: entry.mix, stage: @stage_of(name) })
   }
 
   carts = @carts else fail Mistake { line: none, message: "expected a line such as: carts 2" }
-  Plan { decks, carts, cooler: @cooler, batches }
+  Plan { decks, carts, cooler: @cooler, batches, now: @floor.now?.minute }
 }

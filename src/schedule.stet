@@ -13,15 +13,18 @@ pub data Stay { start: Int, slowdown: Slowdown }
 // `deck` is an index into the plan's decks, and `cart` counts from 0.
 pub data Booking { batch: Batch, mix: Int, stay: Stay?, load: Int, deck: Size, cart: Size }
 
-pub fn Booking.is_pushed_back(self) -> Bool { @mix > @batch.mix }
+pub fn Booking.is_pushed_back(self, now: Int) -> Bool { @mix > mix_due(@batch, now) }
+
+// The minute at which a batch has to be either mixed or told to wait.
+pub fn mix_due(batch: Batch, now: Int) -> Int { max(batch.mix, now) }
 
 pub fn Booking.unload(self) -> Int { @load + @batch.dough.bake }
 
 // A booking that has no deck or cart yet.
 data Timing { batch: Batch, mix: Int, stay: Stay?, load: Int }
 
-// Books every batch. The times are all chosen first, so that no batch waits just because another
-// was given one particular deck or cart, when any would have done.
+// Books every batch that isn't done. The times are all chosen first, so that no batch waits just
+// because another was given one particular deck or cart, when any would have done.
 pub fn book_day(day: Plan) -> List<Booking> {
   claim terminates
   claim result.map(timing_of) == choose_times(day)
@@ -90,7 +93,7 @@ fn choose_times(day: Plan) -> List<Timing> {
 
   var diary = Diary { decks: Map(), carts: Occupancy(), cooler: Occupancy() }
   var timings = List<Timing>()
-  for batch in day.batches.sorted_by(last_load) {
+  for batch in day.batches.filter(batch => batch.stage is not :done).sorted_by(last_load) {
     invariant diary.counts(timings)
     invariant is_never_overbooked(day, timings)
     invariant every i, timing in timings { waits_only_for_room(day, timings[..i], timing) }
@@ -136,7 +139,9 @@ fn Diary.find_timing(self, day: Plan, batch: Batch, earlier: ProofOnly<List<Timi
   unused = Occupancy()
   decks = @decks.get(temperature) else unused
   deck_count = day.decks.count(deck => deck.temperature == temperature)
-  arrange(batch, first_load(batch, decks, deck_count, @carts, day.carts), day.cooler, @cooler)
+  ready = mix_due(batch, day.start()) + batch.dough.proof
+  load = first_load(ready, batch.dough.bake, decks, deck_count, @carts, day.carts)
+  arrange(batch, load, day.start(), day.cooler, @cooler)
 }
 
 fn Diary.enter(edit self, timing: Timing, earlier: ProofOnly<List<Timing>>) {
@@ -152,45 +157,47 @@ fn Diary.enter(edit self, timing: Timing, earlier: ProofOnly<List<Timing>>) {
 // The last minute at which a batch can be loaded, if it's mixed on time and left to proof.
 fn last_load(batch: Batch) -> Int { batch.mix + batch.dough.proof + batch.dough.tolerance }
 
-// Finds the first minute after the batch's proof from which there's a deck and a cart to spare for
+// Finds the first minute, at `ready` or later, from which there's a deck and a cart to spare for
 // the whole bake.
 fn first_load(
-  batch: Batch,
+  ready: Int,
+  bake: Int,
   decks: Occupancy,
   deck_count: Int,
   carts: Occupancy,
   cart_count: Int,
 ) -> Int {
-  require deck_count > 0 and cart_count > 0
-  spec ready = batch.mix + batch.dough.proof
+  require bake > 0 and deck_count > 0 and cart_count > 0
   claim result >= ready
-  claim every minute in result..result + batch.dough.bake {
+  claim every minute in result..result + bake {
     decks.at(minute) < deck_count and carts.at(minute) < cart_count
   }
 
   claim every sooner in ready..result {
-    any minute in sooner..sooner + batch.dough.bake {
+    any minute in sooner..sooner + bake {
       decks.at(minute) >= deck_count or carts.at(minute) >= cart_count
     }
   }
 
-  var load = batch.mix + batch.dough.proof
+  var load = ready
   loop {
     // If no cart is free when a deck is, a cart is still in use after `load`.
     decreases max(carts.empty_from() - load, 0)
 
-    with_deck = decks.next_room(load, batch.dough.bake, deck_count)
-    load = carts.next_room(with_deck, batch.dough.bake, cart_count)
+    with_deck = decks.next_room(load, bake, deck_count)
+    load = carts.next_room(with_deck, bake, cart_count)
     if load == with_deck { return load }
   }
 }
 
 // Gets a batch to its load properly proofed: by waiting if it can, or else by way of the cooler, or
 // else by mixing it later.
-fn arrange(batch: Batch, load: Int, cooler: Cooler?, taken: Occupancy) -> Timing {
+fn arrange(batch: Batch, load: Int, now: Int, cooler: Cooler?, taken: Occupancy) -> Timing {
   on_time = Timing { batch, mix: batch.mix, stay: none, load }
-  if load <= last_load(batch) { return on_time }
-  if find_stay(batch, load, cooler, taken) is some(stay) { return Timing { ..on_time, stay } }
+  if batch.mix >= now {
+    if load <= last_load(batch) { return on_time }
+    if find_stay(batch, load, cooler, taken) is some(stay) { return Timing { ..on_time, stay } }
+  }
 
   // The proof then ends just as the batch is loaded, which leaves all of its tolerance to spare.
   Timing { ..on_time, mix: load - batch.dough.proof }

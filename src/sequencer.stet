@@ -23,9 +23,10 @@ pub fn run_day<E>(
     every batch in 0..bookings.size { run_batch(batch: batch).calls.size == 1 }
   }
 
-  first_mix = bookings.map(booking => booking.batch.mix).min() else return
-  real_time = pace.start(minute_length, first_mix)
-  with ShiftClock = shift_clock.new(first_mix, bookings.size), Journal = journal.new() {
+  first_step =
+    bookings.map(booking => schedule.mix_due(booking.batch, day.start())).min() else return
+  real_time = pace.start(minute_length, first_step)
+  with ShiftClock = shift_clock.new(first_step, bookings.size), Journal = journal.new() {
     _ = tasks.all(
       () => shift_clock.run(next_minute => {
         announce(Journal.take_all())
@@ -87,8 +88,8 @@ fn run_batch(day: Plan, batch: Size, booking: Booking) {
   }
 
   dough = booking.batch.dough
-  if booking.is_pushed_back() {
-    shift_clock.wait_until(batch, booking.batch.mix)
+  if booking.is_pushed_back(day.start()) {
+    shift_clock.wait_until(batch, schedule.mix_due(booking.batch, day.start()))
     record(batch, :pushed_back)
   }
 

@@ -78,10 +78,11 @@ fn Timeline.describe(self, booking: Booking, step: journal.Step) -> Text {
 }
 
 pub fn Timeline.summary(self) -> Text {
-  end = last_unload(@bookings) else return "No batches today.\n"
+  if @day.now is none and @day.batches.is_empty() { return "No batches today.\n" }
+  end = last_unload(@bookings) else return "Nothing left to bake.\n"
   batches = @bookings.size.with_noun("batch", "batches")
   cooled = @bookings.count(booking => booking.stay is not none)
-  pushed = @bookings.count(booking => booking.is_pushed_back())
+  pushed = @bookings.count(booking => booking.is_pushed_back(@day.start()))
   "\n{batches} done by {day_time.format(end)}: {cooled} cooled, {pushed} pushed back.\n"
 }
 

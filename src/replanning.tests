@@ -1,0 +1,86 @@
+// These tests replan days that are under way, with the real main on a simulated machine.
+import server/scenarios { CommandResult, run_command, start_command, wait, write_file }
+import ./main
+
+const bakery = """
+  deck top at 240
+  deck low at 190
+  carts 2
+  cooler holds 1 slows 4
+  dough baguette proof 60 tolerance 10 bake 25 at 240
+  dough country proof 90 tolerance 20 bake 45 at 240
+  dough brioche proof 75 tolerance 15 bake 30 at 190
+  """
+
+fn with_tool(scene: fn()) { scenarios.run(main.main, autostart: false, scene) }
+
+// The plan's lines are separated by line ends or semicolons.
+fn expect_timeline(plan: Str, timeline: Str) {
+  with_tool(() => {
+    expect run_command("-", input: plan.replace(";", "\n"))
+      == CommandResult { stdout: "{timeline}\n" }
+  })
+}
+
+test "a mix whose time has passed is done now, or just in time for its load" with scenarios {
+  expect_timeline(
+    """
+      {bakery}
+      batch early-baguette of baguette mix 03:00; done early-baguette
+      batch a of baguette mix 04:00; batch b of baguette mix 04:59
+      now 05:00
+      """,
+    """
+      05:00  b  don't mix yet: pushed back to 05:25
+      05:00  a  mix baguette
+      05:25  b  mix baguette
+      06:00  a  load deck top (240°) with cart 1, proofed 60 min
+      06:25  a  unload deck top, release cart 1
+      06:25  a  done
+      06:25  b  load deck top (240°) with cart 1, proofed 60 min
+      06:50  b  unload deck top, release cart 1
+      06:50  b  done
+
+      2 batches done by 06:50: 0 cooled, 1 pushed back.
+      """,
+  )
+}
+
+test "a mix that's due just now may still be cooled" with scenarios {
+  expect_timeline(
+    """
+      {bakery}
+      batch a of baguette mix 05:00; batch b of baguette mix 05:00; now 05:00
+      """,
+    """
+      05:00  a  mix baguette
+      05:00  b  mix baguette
+      06:00  a  load deck top (240°) with cart 1, proofed 60 min
+      06:05  b  move to the cooler until 06:25
+      06:25  a  unload deck top, release cart 1
+      06:25  a  done
+      06:25  b  load deck top (240°) with cart 1 from the cooler, proofed 70 min
+      06:50  b  unload deck top, release cart 1
+      06:50  b  done
+
+      2 batches done by 06:50: 1 cooled, 0 pushed back.
+      """,
+  )
+}
+
+test "there may be nothing left to bake" with scenarios {
+  batches = each("", "batch a of baguette mix 04:00; done a")
+  expect_timeline("{bakery}; now 05:00; {batches}", "Nothing left to bake.")
+}
+
+test "--minute begins with the first step that's left" with scenarios {
+  with_tool(() => {
+    batches = "batch a of baguette mix 01:00\ndone a\nbatch b of baguette mix 05:10"
+    write_file("plan", "{bakery}\n{batches}\nnow 05:00")
+    process = start_command("plan --minute 1m")
+    wait(1s)
+    expect process.stdout() == "05:10  b  mix baguette\n"
+    wait(84m)
+    expect process.exit_code() is none and process.wait_for_exit(1m) == 0
+  })
+}
