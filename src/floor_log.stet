@@ -9,16 +9,34 @@ data Stamp { line: Int, minute: Size }
 data History { first_line: Int, is_done: Bool = false }
 
 // `first_line` is the first line that needs `now`.
-data FloorLog { now: Stamp? = none, first_line: Int? = none, histories: Map<Text, History> = Map() }
+data FloorLog {
+  now: Stamp? = none,
+  first_line: Int? = none,
+  histories: Map<Text, History> = Map(),
+  outages: Map<Text, Stamp> = Map(),
+}
 
 fn FloorLog.history_of(edit self, batch: Str, line: Int) -> edit History {
   @first_line = @first_line else line
   @histories.get_or_insert(batch, History { first_line: line })
 }
 
+fn FloorLog.add_outage(edit self, deck: Str, until: Stamp) {
+  @first_line = @first_line else until.line
+  @outages[deck] = until
+}
+
+fn FloorLog.down_until(self, deck: Str) -> Size { @outages.get(deck)?.minute else 0 }
+
 fn Draft.check_floor_log(self) {
   if @floor.now is none and @floor.first_line is some(line) {
     fail Mistake { line, message: "this needs a line such as: now 05:10" }
+  }
+
+  for deck, until in @floor.outages {
+    if not @decks.has(deck) {
+      fail Mistake { line: until.line, message: "there's no deck named {deck}" }
+    }
   }
 
   for name, history in @floor.histories {

@@ -4,15 +4,19 @@
 // A need for one unit of a kind, such as a deck at some temperature, from `start` up to `end`.
 pub data Need { kind: Int, start: Int, end: Int } where 0 <= start < end
 
+// A deck or a cart, which can't be had before `free_from`.
+pub data Unit { kind: Int, free_from: Int }
+
 pub spec fn Need.is_at(self, minute: Int) -> Bool { @start <= minute < @end }
 
 pub spec fn count_needed(needs: [Need], kind: Int, minute: Int) -> Int {
   needs.count(need => need.kind == kind and need.is_at(minute))
 }
 
-// Returns the unit for each need, as an index into `kinds`, which has each unit's kind. A need gets
-// the first unit of its kind that's free when it starts.
-pub fn hand_out(kinds: [Int], needs: [Need]) -> List<Size> {
+// Returns the unit for each need, as an index into `stock`. A need gets the first unit of its kind
+// that's free when it starts.
+pub fn hand_out(stock: [Unit], needs: [Need]) -> List<Size> {
+  spec kinds = stock.map(unit => unit.kind)
   proved require every need in needs {
     count_needed(needs, need.kind, need.start) <= kinds.count(kind => kind == need.kind)
   }
@@ -37,7 +41,7 @@ pub fn hand_out(kinds: [Int], needs: [Need]) -> List<Size> {
   prove is_permutation(queue, needs)
 
   var given: List<Size> = List.filled(needs.size, 0)
-  var units = kinds.map(kind => Unit { kind, free_from: 0 })
+  var units = copy stock
   for done, i in order {
     invariant given.size == needs.size and units.map(unit => unit.kind) == kinds
     invariant every j in order[..done] {
@@ -94,8 +98,6 @@ fn first_free(units: [Unit], need: Need) -> Size {
   units.find_where(unit => unit.kind == need.kind and unit.free_from <= need.start)
     else panic("not every unit of this kind is busy")
 }
-
-data Unit { kind: Int, free_from: Int }
 
 spec fn are_apart(a: Need, b: Need) -> Bool { a.end <= b.start or b.end <= a.start }
 

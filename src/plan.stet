@@ -17,7 +17,8 @@ pub data Dough {
   temperature: Positive,
 }
 
-pub data Deck { name: Text, temperature: Positive }
+// It takes no load before `down_until`.
+pub data Deck { name: Text, temperature: Positive, down_until: Size = 0 }
 
 // It takes `slowdown` minutes in the cooler to proof as much as in one minute outside it.
 pub data Cooler { places: Positive, slowdown: Slowdown }

@@ -77,6 +77,10 @@ fn Draft.add(edit self, line: Int, text: Str) {
       refuse_repeat(history.is_done, "done {name}")
       history.is_done = true
     }
+    ["down", deck, "until", at] => {
+      refuse_repeat(@floor.outages.has(deck), "down {deck}")
+      @floor.add_outage(deck, Stamp { line, minute: time_of(at) })
+    }
     [keyword, ..] => fail BadLine { message: "expected {form_of(keyword)}" }
   }
 }
@@ -94,7 +98,8 @@ table form_of(keyword: Str) -> Str {
   "batch"  => "batch NAME of DOUGH mix HH:MM"
   "now"    => "now HH:MM"
   "done"   => "done BATCH"
-  else     => "a line that begins with deck, carts, cooler, dough or batch, or with now or done"
+  "down"   => "down DECK until HH:MM"
+  else     => "a line that begins with deck, carts, cooler, dough or batch, or with now, done or down"
 }
 
 fn refuse_repeat(is_repeat: Bool, what: Str) {
@@ -117,7 +122,7 @@ fn time_of(word: Str) -> Size {
 
 fn Draft.finish(self) -> Plan {
   @check_floor_log()
-  decks = @decks.values()
+  decks = @decks.map((name, deck) => Deck { ..deck, down_until: @floor.down_until(name) })
   var batches = List<Batch>()
   for name, entry in @batches {
     dough = @doughs.get(entry.dough)

@@ -22,7 +22,7 @@ fn complaint(lines: Str) -> Text {
 }
 
 test complaint {
-  "oven top"                                       => "4: expected a line that begins with deck, carts, cooler, dough or batch, or with now or done"
+  "oven top"                                       => "4: expected a line that begins with deck, carts, cooler, dough or batch, or with now, done or down"
   "deck low 230"                                   => "4: expected deck NAME at DEGREES"
   "deck top at 200"                                => "4: deck top is given twice"
   "carts 3"                                        => "4: the number of carts is given twice"
@@ -124,12 +124,16 @@ fn floor_complaint(lines: Str) -> Text {
 }
 
 test floor_complaint {
-  "done a; now 5:00"         => "accepted"
-  "now"                      => "7: expected now HH:MM"
-  "now 25:00"                => "7: expected a time such as 04:30 or 01:30+1, but found 25:00"
-  "now 5:00; now 5:00"       => "8: now is given twice"
-  "done b; done a"           => "7: this needs a line such as: now 05:10"
-  "now 5:00; done a at 5:00" => "8: expected done BATCH"
-  "now 5:00; done a; done a" => "9: done a is given twice"
-  "now 5:00; done z"         => "8: there's no batch named z"
+  "done a; now 5:00"              => "accepted"
+  "now"                           => "7: expected now HH:MM"
+  "now 25:00"                     => "7: expected a time such as 04:30 or 01:30+1, but found 25:00"
+  "now 5:00; now 5:00"            => "8: now is given twice"
+  "done b; done a"                => "7: this needs a line such as: now 05:10"
+  "now 5:00; done a at 5:00"      => "8: expected done BATCH"
+  "now 5:00; done a; done a"      => "9: done a is given twice"
+  "now 5:00; done z"              => "8: there's no batch named z"
+  "down top until 6:00"           => "7: this needs a line such as: now 05:10"
+  "now 5:00; down top"            => "8: expected down DECK until HH:MM"
+  "now 5:00; down low until 6:00" => "8: there's no deck named low"
+  "down top until 6:00; down top until 6:00; now 5:00" => "8: down top is given twice"
 }

@@ -2,7 +2,7 @@
 // so this has to look ahead at the whole day before the first batch is started.
 part schedule_rules
 
-import ./handout { Need }
+import ./handout { Need, Unit }
 import ./occupancy { Occupancy, Span }
 import ./plan { Batch, Cooler, Dough, Plan, Slowdown }
 import ./proofing
@@ -47,28 +47,33 @@ pub fn book_day(day: Plan) -> List<Booking> {
 fn hand_out_decks(day: Plan, timings: [Timing]) -> List<Size> {
   proved require is_never_overbooked(day, timings)
 
-  kinds = day.decks.map(deck => Int(deck.temperature))
   needs = timings.map(timing => need_of(timing, timing.batch.dough.temperature))
   prove every need in needs {
     handout.count_needed(needs, need.kind, need.start)
       == count_baking_at(timings, need.kind, need.start)
   }
 
-  handout.hand_out(kinds, needs)
+  handout.hand_out(deck_stock(day), needs)
 }
 
-// The carts are all of one kind.
 fn hand_out_carts(day: Plan, timings: [Timing]) -> List<Size> {
   proved require is_never_overbooked(day, timings)
 
-  kinds = List.filled(day.carts, 0)
   needs = timings.map(timing => need_of(timing, 0))
   prove every need in needs {
     handout.count_needed(needs, 0, need.start) == count_baking(timings, need.start)
   }
 
-  handout.hand_out(kinds, needs)
+  handout.hand_out(cart_stock(day), needs)
 }
+
+// A deck's kind is its temperature.
+fn deck_stock(day: Plan) -> List<Unit> {
+  day.decks.map(deck => Unit { kind: deck.temperature, free_from: deck.down_until })
+}
+
+// The carts are all of one kind.
+fn cart_stock(day: Plan) -> List<Unit> { List.filled(day.carts, Unit { kind: 0, free_from: 0 }) }
 
 fn need_of(timing: Timing, kind: Int) -> Need {
   Need { kind, start: timing.load, end: timing.load + timing.batch.dough.bake }
@@ -91,7 +96,7 @@ fn choose_times(day: Plan) -> List<Timing> {
   claim every i, timing in result { waits_only_for_room(day, result[..i], timing) }
   claim every i, timing in result { is_least_disturbed(day, result[..i], timing) }
 
-  var diary = Diary { decks: Map(), carts: Occupancy(), cooler: Occupancy() }
+  var diary = Diary(day)
   var timings = List<Timing>()
   for batch in day.batches.filter(batch => batch.stage is not :done).sorted_by(last_load) {
     invariant diary.counts(timings)
@@ -109,6 +114,18 @@ fn choose_times(day: Plan) -> List<Timing> {
 
 // How much is in use at each minute. The decks are counted by their temperature.
 type Diary { decks: Map<Int, Occupancy>, carts: Occupancy, cooler: Occupancy }
+
+// A deck that can't be had yet counts as in use from the start of the day.
+fn Diary.new(day: Plan) -> Diary {
+  var decks = Map<Int, Occupancy>()
+  for unit in deck_stock(day) {
+    if unit.free_from > 0 {
+      decks.get_or_insert(unit.kind, Occupancy()).add(Span { start: 0, end: unit.free_from })
+    }
+  }
+
+  Diary { decks, carts: Occupancy(), cooler: Occupancy() }
+}
 
 spec fn Diary.decks_in_use(self, temperature: Int, minute: Int) -> Int {
   if @decks.get(temperature) is some(decks) { decks.at(minute) } else { 0 }

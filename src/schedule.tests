@@ -76,6 +76,16 @@ test "a batch doesn't wait for a deck when another at the same temperature would
     ]
 }
 
+test "a deck that's down takes no load until it's back" {
+  rest = "carts 2; now 4:00; batch a of rye mix 4:00; batch b of rye mix 4:00"
+  expect summary("deck top at 230; down top until 5:10; {rest}")
+    == ["a 04:00-05:10 deck 0 cart 0", "b 04:50-05:50 deck 0 cart 0"]
+  expect summary("deck top at 230; deck low at 230; down top until 5:01; {rest}")
+    == ["a 04:00-05:00 deck 1 cart 0", "b 04:00-05:01 deck 0 cart 1"]
+  expect summary("deck top at 230; deck low at 230; down top until 3:00; {rest}")
+    == ["a 04:00-05:00 deck 0 cart 0", "b 04:00-05:00 deck 1 cart 1"]
+}
+
 const three_ryes = "batch a of rye mix 4:00; batch b of rye mix 4:00; batch c of rye mix 4:00"
 
 test "the cooler is used before a mix is pushed back, as far as it has room" {
