@@ -5,8 +5,10 @@ part of plan_file
 // A time, and the line that gives it.
 data Stamp { line: Int, minute: Size }
 
+data LoadLine { stamp: Stamp, deck: Text, cart: Text }
+
 // What's recorded of one batch. `first_line` is the first of its lines.
-data History { first_line: Int, is_done: Bool = false }
+data History { first_line: Int, loaded: LoadLine? = none, is_done: Bool = false }
 
 // `first_line` is the first line that needs `now`.
 data FloorLog {
@@ -26,27 +28,83 @@ fn FloorLog.add_outage(edit self, deck: Str, until: Stamp) {
   @outages[deck] = until
 }
 
-fn FloorLog.down_until(self, deck: Str) -> Size { @outages.get(deck)?.minute else 0 }
-
-fn Draft.check_floor_log(self) {
-  if @floor.now is none and @floor.first_line is some(line) {
+// Returns the day as it stands, given the day as it was planned.
+fn FloorLog.apply_to(self, planned: Plan) -> Plan {
+  now = @now else {
+    line = @first_line else return planned
     fail Mistake { line, message: "this needs a line such as: now 05:10" }
   }
 
-  for deck, until in @floor.outages {
-    if not @decks.has(deck) {
-      fail Mistake { line: until.line, message: "there's no deck named {deck}" }
-    }
+  var decks = planned.decks, batches = planned.batches
+  deck_numbers = numbers_of(decks.map(deck => deck.name))
+  for name, until in @outages {
+    decks[look_up(deck_numbers, "deck", name, until.line)].down_until = until.minute
   }
 
-  for name, history in @floor.histories {
-    if not @batches.has(name) {
-      fail Mistake { line: history.first_line, message: "there's no batch named {name}" }
+  batch_numbers = numbers_of(batches.map(batch => batch.name))
+  var in_oven = List<(Int, Load)>()
+  for name, history in @histories {
+    edit batch = batches[look_up(batch_numbers, "batch", name, history.first_line)]
+    history.check_times(name, now)
+    if history.loaded is some(loaded) {
+      load = loaded.resolve(planned, deck_numbers, batch.dough)
+      batch.stage = :loaded(load)
+      if not history.is_done { in_oven.push((loaded.stamp.line, load)) }
     }
+
+    if history.is_done { batch.stage = :done }
+  }
+
+  check_oven(decks, in_oven.sorted_by(((line, _)) => line))
+  Plan { ..planned, decks, batches, now: now.minute }
+}
+
+fn numbers_of(names: [Text]) -> Map<Text, Size> {
+  Map.of_pairs(List.filled_by(names.size, i => (names[i], i)))
+}
+
+fn look_up(numbers: Map<Text, Size>, kind: Str, name: Str, line: Int) -> Size {
+  numbers.get(name) else fail Mistake { line, message: "there's no {kind} named {name}" }
+}
+
+fn History.check_times(self, batch: Str, now: Stamp) {
+  if @loaded is some(loaded) {
+    check_order("{batch} is loaded", loaded.stamp, "now is", now)
   }
 }
 
-fn Draft.stage_of(self, batch: Str) -> Stage {
-  history = @floor.histories.get(batch) else return :unmixed
-  if history.is_done { :done } else { :unmixed }
+// Either line may be the wrong one, so the message gives both.
+fn check_order(first_step: Str, first: Stamp, second_step: Str, second: Stamp) {
+  if first.minute <= second.minute { return }
+  fail Mistake {
+    line: max(first.line, second.line),
+    message: "{first_step} {first.describe()}, but {second_step} {second.describe()}",
+  }
+}
+
+fn Stamp.describe(self) -> Text { "at {day_time.format(@minute)} (line {@line})" }
+
+fn LoadLine.resolve(self, day: Plan, deck_numbers: Map<Text, Size>, dough: Dough) -> Load {
+  Stamp { line, minute } = @stamp
+  deck = look_up(deck_numbers, "deck", @deck, line)
+  setting = day.decks[deck].temperature
+  if setting != dough.temperature {
+    message = "{dough.name} bakes at {dough.temperature}, and deck {@deck} is set to {setting}"
+    fail Mistake { line, message }
+  }
+
+  if @cart.to_int() is some(n) and 1 <= n <= day.carts { return Load { minute, deck, cart: n - 1 } }
+  fail Mistake { line, message: "there's no cart {@cart}" }
+}
+
+// `loads` has the loads of the batches that aren't done, with their lines, in the plan's order.
+fn check_oven(decks: [Deck], loads: [(Int, Load)]) {
+  var taken = Set<Text>()
+  for (line, load) in loads {
+    for place in ["deck {decks[load.deck].name}", "cart {load.cart + 1}"] {
+      if not taken.add(place) {
+        fail Mistake { line, message: "{place} has two batches that aren't done" }
+      }
+    }
+  }
 }

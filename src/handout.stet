@@ -2,10 +2,13 @@
 // in the order of the day means that any that's free at a bake's start stays free until its end.
 
 // A need for one unit of a kind, such as a deck at some temperature, from `start` up to `end`.
-pub data Need { kind: Int, start: Int, end: Int } where 0 <= start < end
+// `held` is the unit of a need that has one already.
+pub data Need { kind: Int, start: Int, end: Int, held: Size? = none } where 0 <= start < end
 
 // A deck or a cart, which can't be had before `free_from`.
 pub data Unit { kind: Int, free_from: Int }
+
+pub fn Unit.keep_until(edit self, minute: Int) { @free_from = max(@free_from, minute) }
 
 pub spec fn Need.is_at(self, minute: Int) -> Bool { @start <= minute < @end }
 
@@ -14,7 +17,7 @@ pub spec fn count_needed(needs: [Need], kind: Int, minute: Int) -> Int {
 }
 
 // Returns the unit for each need, as an index into `stock`. A need gets the first unit of its kind
-// that's free when it starts.
+// that's free when it starts, unless it holds one, which `stock` then has to allow for.
 pub fn hand_out(stock: [Unit], needs: [Need]) -> List<Size> {
   spec kinds = stock.map(unit => unit.kind)
   proved require every need in needs {
@@ -79,6 +82,11 @@ pub fn hand_out(stock: [Unit], needs: [Need]) -> List<Size> {
     }
 
     need = needs[i]
+    if need.held is some(index) {
+      given[i] = index
+      continue
+    }
+
     prove queue[done] == need
     proof is_counted_with_earlier(queue, done)
     prove units.count(unit => unit.kind == need.kind) == kinds.count(kind => kind == need.kind)

@@ -23,11 +23,18 @@ pub data Deck { name: Text, temperature: Positive, down_until: Size = 0 }
 // It takes `slowdown` minutes in the cooler to proof as much as in one minute outside it.
 pub data Cooler { places: Positive, slowdown: Slowdown }
 
+// `deck` is an index into the plan's decks, and `cart` counts from 0.
+pub data Load { minute: Size, deck: Size, cart: Size }
+
 // The furthest step that the floor has recorded for a batch.
-pub type Stage = unmixed | done
+pub type Stage = unmixed | loaded(Load) | done
 
 // `mix` is the minute at which the lead would like to mix it.
 pub data Batch { name: Text, dough: Dough, mix: Size, stage: Stage = :unmixed }
+
+pub fn Batch.recorded_load(self) -> Load? {
+  if @stage is :loaded(load) { load } else { none }
+}
 
 // `now` is none for a day that hasn't begun.
 pub data Plan {

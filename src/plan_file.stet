@@ -2,7 +2,7 @@
 part floor_log
 
 import ./day_time
-import ./plan { Batch, Cooler, Deck, Dough, Plan, Positive, Slowdown, Stage, Whole }
+import ./plan { Batch, Cooler, Deck, Dough, Load, Plan, Positive, Slowdown, Stage, Whole }
 
 // `line` is none for a mistake in the plan as a whole.
 pub data Mistake { line: Int?, message: Text }
@@ -72,6 +72,11 @@ fn Draft.add(edit self, line: Int, text: Str) {
       refuse_repeat(@floor.now is not none, "now")
       @floor.now = Stamp { line, minute: time_of(at) }
     }
+    ["loaded", name, "at", at, "on", deck, "with", "cart", cart] => {
+      edit history = @floor.history_of(name, line)
+      refuse_repeat(history.loaded is not none, "loaded {name}")
+      history.loaded = LoadLine { stamp: Stamp { line, minute: time_of(at) }, deck, cart }
+    }
     ["done", name] => {
       edit history = @floor.history_of(name, line)
       refuse_repeat(history.is_done, "done {name}")
@@ -97,9 +102,10 @@ table form_of(keyword: Str) -> Str {
   "dough"  => "dough NAME proof MINUTES tolerance MINUTES bake MINUTES at DEGREES"
   "batch"  => "batch NAME of DOUGH mix HH:MM"
   "now"    => "now HH:MM"
+  "loaded" => "loaded BATCH at HH:MM on DECK with cart NUMBER"
   "done"   => "done BATCH"
   "down"   => "down DECK until HH:MM"
-  else     => "a line that begins with deck, carts, cooler, dough or batch, or with now, done or down"
+  else     => "a line that begins with deck, carts, cooler, dough or batch, or with now, loaded, done or down"
 }
 
 fn refuse_repeat(is_repeat: Bool, what: Str) {
@@ -121,8 +127,7 @@ fn time_of(word: Str) -> Size {
 }
 
 fn Draft.finish(self) -> Plan {
-  @check_floor_log()
-  decks = @decks.map((name, deck) => Deck { ..deck, down_until: @floor.down_until(name) })
+  decks = @decks.values()
   var batches = List<Batch>()
   for name, entry in @batches {
     dough = @doughs.get(entry.dough)
@@ -132,9 +137,9 @@ fn Draft.finish(self) -> Plan {
       fail Mistake { line: entry.line, message }
     }
 
-    batches.push(Batch { name, dough, mix: entry.mix, stage: @stage_of(name) })
+    batches.push(Batch { name, dough, mix: entry.mix })
   }
 
   carts = @carts else fail Mistake { line: none, message: "expected a line such as: carts 2" }
-  Plan { decks, carts, cooler: @cooler, batches, now: @floor.now?.minute }
+  @floor.apply_to(Plan { decks, carts, cooler: @cooler, batches })
 }

@@ -22,7 +22,7 @@ fn complaint(lines: Str) -> Text {
 }
 
 test complaint {
-  "oven top"                                       => "4: expected a line that begins with deck, carts, cooler, dough or batch, or with now, done or down"
+  "oven top"                                       => "4: expected a line that begins with deck, carts, cooler, dough or batch, or with now, loaded, done or down"
   "deck low 230"                                   => "4: expected deck NAME at DEGREES"
   "deck top at 200"                                => "4: deck top is given twice"
   "carts 3"                                        => "4: the number of carts is given twice"
@@ -136,4 +136,34 @@ test floor_complaint {
   "now 5:00; down top"            => "8: expected down DECK until HH:MM"
   "now 5:00; down low until 6:00" => "8: there's no deck named low"
   "down top until 6:00; down top until 6:00; now 5:00" => "8: down top is given twice"
+}
+
+// These lines begin on line 9.
+fn load_complaint(lines: Str) -> Text {
+  floor_complaint("deck mid at 230; deck low at 180; {lines}")
+}
+
+test load_complaint {
+  "loaded a at 5:00 on top with cart 2; now 5:00"         => "accepted"
+  "loaded a at 5:00 on top with cart 1"                   => "9: this needs a line such as: now 05:10"
+  "now 5:00; loaded a at 5:00 on top"                     => "10: expected loaded BATCH at HH:MM on DECK with cart NUMBER"
+  "now 5:00; loaded z at 5:00 on top with cart 1"         => "10: there's no batch named z"
+  "now 5:00; loaded a at 5:00 on Top with cart 1"         => "10: there's no deck named Top"
+  "now 5:00; loaded a at 5:00 on top with cart 0"         => "10: there's no cart 0"
+  "now 5:00; done a; loaded a at 5:00 on top with cart 3" => "11: there's no cart 3"
+  "now 5:00; loaded a at 5:00 on low with cart 1"         => "10: rye bakes at 230, and deck low is set to 180"
+  "now 5:00; loaded a at 5:01 on top with cart 1"         => "10: a is loaded at 05:01 (line 10), but now is at 05:00 (line 9)"
+  "loaded a at 5:01 on top with cart 1; now 5:00"         => "10: a is loaded at 05:01 (line 9), but now is at 05:00 (line 10)"
+}
+
+test "a deck or a cart has one batch that isn't done, even if its bake has ended" {
+  first = "now 9:00; loaded b at 5:00 on top with cart 1"
+  expect load_complaint("{first}; loaded b at 5:00 on mid with cart 2")
+    == "11: loaded b is given twice"
+  expect load_complaint("{first}; loaded a at 6:00 on mid with cart 2") == "accepted"
+  expect load_complaint("{first}; loaded a at 6:00 on top with cart 1; done b") == "accepted"
+  expect load_complaint("{first}; loaded a at 6:00 on top with cart 2")
+    == "11: deck top has two batches that aren't done"
+  expect load_complaint("{first}; loaded a at 4:00 on mid with cart 01")
+    == "11: cart 1 has two batches that aren't done"
 }

@@ -68,6 +68,30 @@ test "a mix that's due just now may still be cooled" with scenarios {
   )
 }
 
+test "a loaded batch keeps its deck and cart until its bake ends, or until now" with scenarios {
+  expect_timeline(
+    """
+      {bakery}
+      dough roll proof 5 tolerance 60 bake 10 at 190
+      batch a of baguette mix 03:00; batch b of brioche mix 03:00; batch c of roll mix 05:00
+      loaded a at 04:00 on top with cart 2; loaded b at 04:45 on low with cart 1
+      now 05:00; down low until 05:10
+      """,
+    """
+      05:00  a  unload deck top, release cart 2
+      05:00  a  done
+      05:00  c  mix roll
+      05:15  b  unload deck low, release cart 1
+      05:15  b  done
+      05:15  c  load deck low (190°) with cart 1, proofed 15 min
+      05:25  c  unload deck low, release cart 1
+      05:25  c  done
+
+      3 batches done by 05:25: 0 cooled, 0 pushed back.
+      """,
+  )
+}
+
 test "there may be nothing left to bake" with scenarios {
   batches = each("", "batch a of baguette mix 04:00; done a")
   expect_timeline("{bakery}; now 05:00; {batches}", "Nothing left to bake.")

@@ -10,15 +10,18 @@ import ./proofing
 // A stay in the cooler, which lasts from `start` until the batch is loaded.
 pub data Stay { start: Int, slowdown: Slowdown }
 
-// `deck` is an index into the plan's decks, and `cart` counts from 0.
+// `deck` is an index into the plan's decks, and `cart` counts from 0. For a batch that's already in
+// the oven, `mix` and `stay` no longer matter, and are just the plan's mix time and none.
 pub data Booking { batch: Batch, mix: Int, stay: Stay?, load: Int, deck: Size, cart: Size }
 
-pub fn Booking.is_pushed_back(self, now: Int) -> Bool { @mix > mix_due(@batch, now) }
+pub fn Booking.is_pushed_back(self, now: Int) -> Bool {
+  @batch.stage is :unmixed and @mix > mix_due(@batch, now)
+}
 
 // The minute at which a batch has to be either mixed or told to wait.
 pub fn mix_due(batch: Batch, now: Int) -> Int { max(batch.mix, now) }
 
-pub fn Booking.unload(self) -> Int { @load + @batch.dough.bake }
+pub fn Booking.unload(self, now: Int) -> Int { max(@load + @batch.dough.bake, now) }
 
 // A booking that has no deck or cart yet.
 data Timing { batch: Batch, mix: Int, stay: Stay?, load: Int }
@@ -47,7 +50,10 @@ pub fn book_day(day: Plan) -> List<Booking> {
 fn hand_out_decks(day: Plan, timings: [Timing]) -> List<Size> {
   proved require is_never_overbooked(day, timings)
 
-  needs = timings.map(timing => need_of(timing, timing.batch.dough.temperature))
+  needs = timings.map(timing => {
+    need_of(timing, timing.batch.dough.temperature, timing.batch.recorded_load()?.deck)
+  })
+
   prove every need in needs {
     handout.count_needed(needs, need.kind, need.start)
       == count_baking_at(timings, need.kind, need.start)
@@ -59,7 +65,7 @@ fn hand_out_decks(day: Plan, timings: [Timing]) -> List<Size> {
 fn hand_out_carts(day: Plan, timings: [Timing]) -> List<Size> {
   proved require is_never_overbooked(day, timings)
 
-  needs = timings.map(timing => need_of(timing, 0))
+  needs = timings.map(timing => need_of(timing, 0, timing.batch.recorded_load()?.cart))
   prove every need in needs {
     handout.count_needed(needs, 0, need.start) == count_baking(timings, need.start)
   }
@@ -67,16 +73,28 @@ fn hand_out_carts(day: Plan, timings: [Timing]) -> List<Size> {
   handout.hand_out(cart_stock(day), needs)
 }
 
-// A deck's kind is its temperature.
+// A deck's kind is its temperature. It's free once it's back up, and any bake in it has ended.
 fn deck_stock(day: Plan) -> List<Unit> {
-  day.decks.map(deck => Unit { kind: deck.temperature, free_from: deck.down_until })
+  var stock = day.decks.map(deck => Unit { kind: deck.temperature, free_from: deck.down_until })
+  for batch in day.batches {
+    if batch.stage is :loaded(load) { stock[load.deck].keep_until(load.minute + batch.dough.bake) }
+  }
+
+  stock
 }
 
 // The carts are all of one kind.
-fn cart_stock(day: Plan) -> List<Unit> { List.filled(day.carts, Unit { kind: 0, free_from: 0 }) }
+fn cart_stock(day: Plan) -> List<Unit> {
+  var stock = List.filled(day.carts, Unit { kind: 0, free_from: 0 })
+  for batch in day.batches {
+    if batch.stage is :loaded(load) { stock[load.cart].keep_until(load.minute + batch.dough.bake) }
+  }
 
-fn need_of(timing: Timing, kind: Int) -> Need {
-  Need { kind, start: timing.load, end: timing.load + timing.batch.dough.bake }
+  stock
+}
+
+fn need_of(timing: Timing, kind: Int, held: Size?) -> Need {
+  Need { kind, start: timing.load, end: timing.load + timing.batch.dough.bake, held }
 }
 
 // The batch whose tolerance would run out first gets the first choice.
@@ -104,6 +122,13 @@ fn choose_times(day: Plan) -> List<Timing> {
     invariant every i, timing in timings { waits_only_for_room(day, timings[..i], timing) }
     invariant every i, timing in timings { is_least_disturbed(day, timings[..i], timing) }
 
+    // The diary has counted this batch from the start. It only takes a turn to keep its place in
+    // the timeline.
+    if batch.stage is :loaded(load) {
+      timings.push(Timing { batch, mix: batch.mix, stay: none, load: load.minute })
+      continue
+    }
+
     timing = diary.find_timing(day, batch, proof_only(timings))
     diary.enter(timing, proof_only(timings))
     timings.push(timing)
@@ -115,16 +140,24 @@ fn choose_times(day: Plan) -> List<Timing> {
 // How much is in use at each minute. The decks are counted by their temperature.
 type Diary { decks: Map<Int, Occupancy>, carts: Occupancy, cooler: Occupancy }
 
-// A deck that can't be had yet counts as in use from the start of the day.
+// A deck or a cart that can't be had yet counts as in use from the start of the day.
 fn Diary.new(day: Plan) -> Diary {
-  var decks = Map<Int, Occupancy>()
-  for unit in deck_stock(day) {
+  Diary {
+    decks: busy_by_kind(deck_stock(day)),
+    carts: busy_by_kind(cart_stock(day)).get(0) else Occupancy(),
+    cooler: Occupancy(),
+  }
+}
+
+fn busy_by_kind(stock: [Unit]) -> Map<Int, Occupancy> {
+  var busy = Map<Int, Occupancy>()
+  for unit in stock {
     if unit.free_from > 0 {
-      decks.get_or_insert(unit.kind, Occupancy()).add(Span { start: 0, end: unit.free_from })
+      busy.get_or_insert(unit.kind, Occupancy()).add(Span { start: 0, end: unit.free_from })
     }
   }
 
-  Diary { decks, carts: Occupancy(), cooler: Occupancy() }
+  busy
 }
 
 spec fn Diary.decks_in_use(self, temperature: Int, minute: Int) -> Int {

@@ -86,6 +86,15 @@ test "a deck that's down takes no load until it's back" {
     == ["a 04:00-05:00 deck 0 cart 0", "b 04:00-05:00 deck 1 cart 1"]
 }
 
+test "a deck that's down with a batch in it is only one deck short" {
+  expect summary("""
+    deck top at 230; deck low at 230; carts 2; dough quick proof 5 tolerance 0 bake 9 at 230
+    now 5:00; down top until 6:00; loaded a at 5:00 on top with cart 1
+    batch a of rye mix 4:00; batch b of quick mix 5:00
+    """)
+    == ["b 05:00-05:05 deck 1 cart 1", "a 04:00-05:00 deck 0 cart 0"]
+}
+
 const three_ryes = "batch a of rye mix 4:00; batch b of rye mix 4:00; batch c of rye mix 4:00"
 
 test "the cooler is used before a mix is pushed back, as far as it has room" {

@@ -23,8 +23,7 @@ pub fn run_day<E>(
     every batch in 0..bookings.size { run_batch(batch: batch).calls.size == 1 }
   }
 
-  first_step =
-    bookings.map(booking => schedule.mix_due(booking.batch, day.start())).min() else return
+  first_step = bookings.map(booking => first_step_of(booking, day.start())).min() else return
   real_time = pace.start(minute_length, first_step)
   with ShiftClock = shift_clock.new(first_step, bookings.size), Journal = journal.new() {
     _ = tasks.all(
@@ -33,12 +32,31 @@ pub fn run_day<E>(
         real_time.wait_for(next_minute)
       }),
       () => tasks.each_index(bookings.size, batch => {
-        run_batch(day, batch, bookings[batch])
+        booking = bookings[batch]
+        if booking.batch.stage is :loaded(_) {
+          resume_bake(day, batch, booking)
+        } else {
+          run_batch(day, batch, booking)
+        }
+
         ShiftClock.leave(batch)
       }),
     )
     announce(Journal.take_all())
   }
+}
+
+fn first_step_of(booking: Booking, now: Int) -> Int {
+  match booking.batch.stage {
+    :unmixed => schedule.mix_due(booking.batch, now)
+    :loaded(_) | :done => booking.unload(now)
+  }
+}
+
+// The task of a batch that's already in the oven. The others all wait on the clock before they
+// claim anything, so it gets its deck and cart first.
+fn resume_bake(day: Plan, batch: Size, booking: Booking) {
+  finish_bake(batch, claim_booked(day, batch, booking), booking.unload(day.start()))
 }
 
 fn run_batch(day: Plan, batch: Size, booking: Booking) {
@@ -105,7 +123,11 @@ fn run_batch(day: Plan, batch: Size, booking: Booking) {
   if not progress.can_load(dough) { panic("a batch is always booked within its tolerance") }
   Journal.record(Event { minute: loaded_at, batch, step: :loaded(progress) })
 
-  shift_clock.wait_until(batch, loaded_at + dough.bake)
+  finish_bake(batch, hold, loaded_at + dough.bake)
+}
+
+fn finish_bake(batch: Size, take hold: Hold, end: Int) {
+  shift_clock.wait_until(batch, end)
   hold.release()
   record(batch, :unloaded)
   record(batch, :done)

@@ -19,7 +19,7 @@ pub fn new(day: Plan, bookings: [Booking]) -> Timeline {
   Timeline {
     day,
     bookings,
-    time_width: day_time.format(last_unload(bookings) else 0).size,
+    time_width: day_time.format(last_unload(day, bookings) else 0).size,
     name_width: bookings.map(booking => unicode.display_width(booking.batch.name)).max() else 0,
   }
 }
@@ -79,11 +79,13 @@ fn Timeline.describe(self, booking: Booking, step: journal.Step) -> Text {
 
 pub fn Timeline.summary(self) -> Text {
   if @day.now is none and @day.batches.is_empty() { return "No batches today.\n" }
-  end = last_unload(@bookings) else return "Nothing left to bake.\n"
+  end = last_unload(@day, @bookings) else return "Nothing left to bake.\n"
   batches = @bookings.size.with_noun("batch", "batches")
   cooled = @bookings.count(booking => booking.stay is not none)
   pushed = @bookings.count(booking => booking.is_pushed_back(@day.start()))
   "\n{batches} done by {day_time.format(end)}: {cooled} cooled, {pushed} pushed back.\n"
 }
 
-fn last_unload(bookings: [Booking]) -> Int? { bookings.map(booking => booking.unload()).max() }
+fn last_unload(day: Plan, bookings: [Booking]) -> Int? {
+  bookings.map(booking => booking.unload(day.start())).max()
+}
