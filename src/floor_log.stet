@@ -8,7 +8,12 @@ data Stamp { line: Int, minute: Size }
 data LoadLine { stamp: Stamp, deck: Text, cart: Text }
 
 // What's recorded of one batch. `first_line` is the first of its lines.
-data History { first_line: Int, loaded: LoadLine? = none, is_done: Bool = false }
+data History {
+  first_line: Int,
+  mixed: Stamp? = none,
+  loaded: LoadLine? = none,
+  is_done: Bool = false,
+}
 
 // `first_line` is the first line that needs `now`.
 data FloorLog {
@@ -46,6 +51,7 @@ fn FloorLog.apply_to(self, planned: Plan) -> Plan {
   for name, history in @histories {
     edit batch = batches[look_up(batch_numbers, "batch", name, history.first_line)]
     history.check_times(name, now)
+    if history.mixed is some(mixed) { batch.stage = :mixed(mixed.minute) }
     if history.loaded is some(loaded) {
       load = loaded.resolve(planned, deck_numbers, batch.dough)
       batch.stage = :loaded(load)
@@ -67,9 +73,14 @@ fn look_up(numbers: Map<Text, Size>, kind: Str, name: Str, line: Int) -> Size {
   numbers.get(name) else fail Mistake { line, message: "there's no {kind} named {name}" }
 }
 
+// No step is after now, or before the step that it follows.
 fn History.check_times(self, batch: Str, now: Stamp) {
-  if @loaded is some(loaded) {
-    check_order("{batch} is loaded", loaded.stamp, "now is", now)
+  var steps = List<(Text, Stamp)>()
+  if @mixed is some(stamp) { steps.push(("{batch} is mixed", stamp)) }
+  if @loaded is some(loaded) { steps.push(("{batch} is loaded", loaded.stamp)) }
+  for (step, stamp) in steps { check_order(step, stamp, "now is", now) }
+  for i in 1..steps.size {
+    check_order(steps[i - 1].0, steps[i - 1].1, steps[i].0, steps[i].1)
   }
 }
 

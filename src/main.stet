@@ -28,21 +28,22 @@ type MinuteLength = Duration where it > 0s, "has to be longer than 0s"
 
 fn write_timeline(day: Plan, minute_length: Duration, add: fn([u8]) fails io.Error) {
   // The tasks and the printed lines go by the same plan and the same bookings.
-  claim before sequencer.run_day(plan, bookings, _, _) { is_schedule(day, plan, bookings) }
+  claim before sequencer.run_day(plan, booked, _, _) { is_schedule(day, plan, booked.bookings) }
   claim before timeline.Timeline.lines(sheet, _) { is_schedule(day, sheet.day, sheet.bookings) }
   claim before equipment.stations(plan) { plan == day }
 
-  bookings = schedule.book_day(day)
-  sheet = timeline.new(day, bookings)
+  booked = schedule.book_day(day)
+  sheet = timeline.new(day, booked)
+  add(sheet.losses())
   with Stations = equipment.stations(day) {
-    sequencer.run_day(day, bookings, minute_length, events => add(sheet.lines(events)))
+    sequencer.run_day(day, booked, minute_length, events => add(sheet.lines(events)))
   }
 
   add(sheet.summary())
 }
 
 spec fn is_schedule(day: Plan, plan: Plan, bookings: [schedule.Booking]) -> Bool {
-  plan == day and last schedule.book_day(day) returned booked and bookings == booked
+  plan == day and last schedule.book_day(day) returned booked and bookings == booked.bookings
 }
 
 fn run(options: Options, day: Plan) {

@@ -27,7 +27,7 @@ pub data Cooler { places: Positive, slowdown: Slowdown }
 pub data Load { minute: Size, deck: Size, cart: Size }
 
 // The furthest step that the floor has recorded for a batch.
-pub type Stage = unmixed | loaded(Load) | done
+pub type Stage = unmixed | mixed(minute: Size) | loaded(Load) | done
 
 // `mix` is the minute at which the lead would like to mix it.
 pub data Batch { name: Text, dough: Dough, mix: Size, stage: Stage = :unmixed }

@@ -72,6 +72,11 @@ fn Draft.add(edit self, line: Int, text: Str) {
       refuse_repeat(@floor.now is not none, "now")
       @floor.now = Stamp { line, minute: time_of(at) }
     }
+    ["mixed", name, "at", at] => {
+      edit history = @floor.history_of(name, line)
+      refuse_repeat(history.mixed is not none, "mixed {name}")
+      history.mixed = Stamp { line, minute: time_of(at) }
+    }
     ["loaded", name, "at", at, "on", deck, "with", "cart", cart] => {
       edit history = @floor.history_of(name, line)
       refuse_repeat(history.loaded is not none, "loaded {name}")
@@ -102,10 +107,11 @@ table form_of(keyword: Str) -> Str {
   "dough"  => "dough NAME proof MINUTES tolerance MINUTES bake MINUTES at DEGREES"
   "batch"  => "batch NAME of DOUGH mix HH:MM"
   "now"    => "now HH:MM"
+  "mixed"  => "mixed BATCH at HH:MM"
   "loaded" => "loaded BATCH at HH:MM on DECK with cart NUMBER"
   "done"   => "done BATCH"
   "down"   => "down DECK until HH:MM"
-  else     => "a line that begins with deck, carts, cooler, dough or batch, or with now, loaded, done or down"
+  else     => "a line that begins with deck, carts, cooler, dough or batch, or with now, mixed, loaded, done or down"
 }
 
 fn refuse_repeat(is_repeat: Bool, what: Str) {

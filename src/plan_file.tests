@@ -22,7 +22,7 @@ fn complaint(lines: Str) -> Text {
 }
 
 test complaint {
-  "oven top"                                       => "4: expected a line that begins with deck, carts, cooler, dough or batch, or with now, loaded, done or down"
+  "oven top"                                       => "4: expected a line that begins with deck, carts, cooler, dough or batch, or with now, mixed, loaded, done or down"
   "deck low 230"                                   => "4: expected deck NAME at DEGREES"
   "deck top at 200"                                => "4: deck top is given twice"
   "carts 3"                                        => "4: the number of carts is given twice"
@@ -166,4 +166,16 @@ test "a deck or a cart has one batch that isn't done, even if its bake has ended
     == "11: deck top has two batches that aren't done"
   expect load_complaint("{first}; loaded a at 4:00 on mid with cart 01")
     == "11: cart 1 has two batches that aren't done"
+}
+
+fn mix_complaint(lines: Str) -> Text { floor_complaint("now 5:00; {lines}") }
+
+test mix_complaint {
+  "mixed a at 5:00; loaded a at 5:00 on top with cart 1" => "accepted"
+  "mixed a"                          => "8: expected mixed BATCH at HH:MM"
+  "mixed z at 4:00"                  => "8: there's no batch named z"
+  "mixed a at 4:00; mixed a at 4:00" => "9: mixed a is given twice"
+  "mixed a at 5:01; done a"          => "8: a is mixed at 05:01 (line 8), but now is at 05:00 (line 7)"
+  "mixed a at 4:01; loaded a at 4:00 on top with cart 1" => "9: a is mixed at 04:01 (line 8), but a is loaded at 04:00 (line 9)"
+  "loaded a at 4:00 on top with cart 1; mixed a at 4:01" => "9: a is mixed at 04:01 (line 9), but a is loaded at 04:00 (line 8)"
 }

@@ -92,6 +92,71 @@ test "a loaded batch keeps its deck and cart until its bake ends, or until now" 
   )
 }
 
+test "late mixes, a finished bake and an overdue one" with scenarios {
+  expect_timeline(
+    """
+      {bakery}
+      batch early-baguette of baguette mix 03:00
+      batch a of baguette mix 03:30; batch b of baguette mix 04:30
+      batch c of baguette mix 04:40; batch d of brioche mix 03:30
+      now 05:00; done early-baguette; loaded a at 04:32 on top with cart 2; mixed d at 03:50
+      """,
+    """
+      05:00  a  unload deck top, release cart 2
+      05:00  a  done
+      05:00  c  don't mix yet: pushed back to 05:25
+      05:00  b  mix baguette
+      05:05  d  load deck low (190°) with cart 1, proofed 75 min
+      05:25  c  mix baguette
+      05:35  d  unload deck low, release cart 1
+      05:35  d  done
+      06:00  b  load deck top (240°) with cart 1, proofed 60 min
+      06:25  b  unload deck top, release cart 1
+      06:25  b  done
+      06:25  c  load deck top (240°) with cart 1, proofed 60 min
+      06:50  c  unload deck top, release cart 1
+      06:50  c  done
+
+      4 batches done by 06:50: 0 cooled, 1 pushed back.
+      """,
+  )
+}
+
+test "a batch that's past saving is lost" with scenarios {
+  expect_timeline(
+    """
+      {bakery}
+      batch a of baguette mix 04:00; batch b of baguette mix 04:00
+      done a; mixed b at 04:00; now 05:11
+      """,
+    """
+      05:11  b  lost: can't be loaded before it overproofs
+
+      Nothing left to bake: 1 lost.
+      """,
+  )
+}
+
+test "the columns fit a loss, and losses come first" with scenarios {
+  expect_timeline(
+    """
+      {bakery}
+      batch a of baguette mix 21:00; batch last-one of baguette mix 22:00; batch b of country mix 22:00
+      now 23:59; loaded a at 23:00 on top with cart 1; mixed last-one at 22:00; mixed b at 22:20
+      """,
+    """
+      23:59    last-one  lost: can't be loaded before it overproofs
+      23:59    a         unload deck top, release cart 1
+      23:59    a         done
+      23:59    b         load deck top (240°) with cart 1, proofed 99 min
+      00:44+1  b         unload deck top, release cart 1
+      00:44+1  b         done
+
+      2 batches done by 00:44+1: 0 cooled, 0 pushed back, 1 lost.
+      """,
+  )
+}
+
 test "there may be nothing left to bake" with scenarios {
   batches = each("", "batch a of baguette mix 04:00; done a")
   expect_timeline("{bakery}; now 05:00; {batches}", "Nothing left to bake.")
@@ -106,5 +171,18 @@ test "--minute begins with the first step that's left" with scenarios {
     expect process.stdout() == "05:10  b  mix baguette\n"
     wait(84m)
     expect process.exit_code() is none and process.wait_for_exit(1m) == 0
+  })
+}
+
+test "--minute begins with a loss, and counts the next step from it" with scenarios {
+  with_tool(() => {
+    batches = "batch a of baguette mix 01:00\nmixed a at 01:00\nbatch b of baguette mix 05:10"
+    write_file("plan", "{bakery}\n{batches}\nnow 05:00")
+    process = start_command("plan --minute 1m")
+    wait(9m + 59s)
+    expect process.stdout() == "05:00  a  lost: can't be loaded before it overproofs\n"
+    wait(2s)
+    expect process.stdout().ends_with("05:10  b  mix baguette\n")
+    expect process.wait_for_exit(85m) == 0
   })
 }

@@ -23,14 +23,27 @@ pub fn mix_due(batch: Batch, now: Int) -> Int { max(batch.mix, now) }
 
 pub fn Booking.unload(self, now: Int) -> Int { max(@load + @batch.dough.bake, now) }
 
-// A booking that has no deck or cart yet.
-data Timing { batch: Batch, mix: Int, stay: Stay?, load: Int }
+// Both lists are in the order that the batches chose.
+pub data Schedule { bookings: List<Booking>, lost: List<Batch> = [] }
 
-// Books every batch that isn't done. The times are all chosen first, so that no batch waits just
-// because another was given one particular deck or cart, when any would have done.
-pub fn book_day(day: Plan) -> List<Booking> {
+// A booking that has no deck or cart yet. A lost batch's `load` is the first chance that it had.
+data Timing { batch: Batch, mix: Int, stay: Stay?, load: Int, is_lost: Bool = false }
+
+// Books every batch that isn't done or lost. The times are all chosen first, so that no batch waits
+// just because another was given one particular deck or cart, when any would have done.
+pub fn book_day(day: Plan) -> Schedule {
   claim terminates
-  claim result.map(timing_of) == choose_times(day)
+
+  timings = choose_times(day)
+  Schedule {
+    bookings: equip(day, timings.filter(timing => not timing.is_lost)),
+    lost: timings.filter(timing => timing.is_lost).map(timing => timing.batch),
+  }
+}
+
+// Gives each timing its deck and its cart.
+fn equip(day: Plan, timings: [Timing]) -> List<Booking> {
+  claim result.map(timing_of) == timings
   claim every booking in result { fits_bakery(day, booking) }
   claim every j in 0..result.size {
     every i in 0..j { never_meet(result[i], result[j]) }
@@ -38,11 +51,10 @@ pub fn book_day(day: Plan) -> List<Booking> {
 
   claim every booking in result { has_first_free_pair(day, result, booking) }
 
-  timings = choose_times(day)
   decks = hand_out_decks(day, timings)
   carts = hand_out_carts(day, timings)
   List.filled_by(timings.size, i => {
-    Timing { batch, mix, stay, load } = timings[i]
+    Timing { batch, mix, stay, load, .. } = timings[i]
     Booking { batch, mix, stay, load, deck: decks[i], cart: carts[i] }
   })
 }
@@ -189,7 +201,7 @@ fn Diary.find_timing(self, day: Plan, batch: Batch, earlier: ProofOnly<List<Timi
   unused = Occupancy()
   decks = @decks.get(temperature) else unused
   deck_count = day.decks.count(deck => deck.temperature == temperature)
-  ready = mix_due(batch, day.start()) + batch.dough.proof
+  ready = ready_at(batch, day.start())
   load = first_load(ready, batch.dough.bake, decks, deck_count, @carts, day.carts)
   arrange(batch, load, day.start(), day.cooler, @cooler)
 }
@@ -198,6 +210,7 @@ fn Diary.enter(edit self, timing: Timing, earlier: ProofOnly<List<Timing>>) {
   proved require @counts(earlier)
   claim @counts(earlier + [timing])
 
+  if timing.is_lost { return }
   bake = Span { start: timing.load, end: timing.load + timing.batch.dough.bake }
   @decks.get_or_insert(timing.batch.dough.temperature, Occupancy()).add(bake)
   @carts.add(bake)
@@ -206,6 +219,15 @@ fn Diary.enter(edit self, timing: Timing, earlier: ProofOnly<List<Timing>>) {
 
 // The last minute at which a batch can be loaded, if it's mixed on time and left to proof.
 fn last_load(batch: Batch) -> Int { batch.mix + batch.dough.proof + batch.dough.tolerance }
+
+// The first minute from now on by which a batch's proof can have reached its minimum.
+fn ready_at(batch: Batch, now: Int) -> Int {
+  match batch.stage {
+    :unmixed => mix_due(batch, now) + batch.dough.proof
+    :mixed(mix) => max(mix + batch.dough.proof, now)
+    :loaded(_) | :done => panic("a batch that has been loaded has nothing to choose")
+  }
+}
 
 // Finds the first minute, at `ready` or later, from which there's a deck and a cart to spare for
 // the whole bake.
@@ -241,20 +263,25 @@ fn first_load(
 }
 
 // Gets a batch to its load properly proofed: by waiting if it can, or else by way of the cooler, or
-// else by mixing it later.
+// else by mixing it later. If it's too late for that, the batch is lost.
 fn arrange(batch: Batch, load: Int, now: Int, cooler: Cooler?, taken: Occupancy) -> Timing {
-  on_time = Timing { batch, mix: batch.mix, stay: none, load }
-  if batch.mix >= now {
-    if load <= last_load(batch) { return on_time }
-    if find_stay(batch, load, cooler, taken) is some(stay) { return Timing { ..on_time, stay } }
+  mix = if batch.stage is :mixed(minute) { minute } else { batch.mix }
+  waiting = Timing { batch, mix, stay: none, load }
+  if batch.stage is :mixed(_) or mix >= now {
+    if load <= mix + batch.dough.proof + batch.dough.tolerance { return waiting }
+    if find_stay(waiting, now, cooler, taken) is some(stay) { return Timing { ..waiting, stay } }
   }
 
+  if batch.stage is :mixed(_) { return Timing { ..waiting, is_lost: true } }
+
   // The proof then ends just as the batch is loaded, which leaves all of its tolerance to spare.
-  Timing { ..on_time, mix: load - batch.dough.proof }
+  Timing { ..waiting, mix: load - batch.dough.proof }
 }
 
-fn find_stay(batch: Batch, load: Int, cooler: Cooler?, taken: Occupancy) -> Stay? {
+fn find_stay(waiting: Timing, now: Int, cooler: Cooler?, taken: Occupancy) -> Stay? {
+  Timing { batch, mix, load, .. } = waiting
   Cooler { places, slowdown } = try cooler
-  start = load - try proofing.shortest_stay(batch.dough, load - batch.mix, slowdown)
-  if taken.has_room(Span { start, end: load }, places) { Stay { start, slowdown } } else { none }
+  start = load - try proofing.shortest_stay(batch.dough, load - mix, slowdown)
+  if start < now or not taken.has_room(Span { start, end: load }, places) { return none }
+  Stay { start, slowdown }
 }

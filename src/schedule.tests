@@ -10,7 +10,8 @@ const doughs = """
 
 // Books a plan that uses `doughs`, and whose lines are separated by semicolons.
 fn summary(lines: Str) -> List<Text> {
-  book_day(plan_file.parse("{doughs}\n{lines.replace(";", "\n")}")).map(booking => {
+  booked = book_day(plan_file.parse("{doughs}\n{lines.replace(";", "\n")}"))
+  booked.lost.map(batch => "{batch.name} lost") + booked.bookings.map(booking => {
     times = "{day_time.format(booking.mix)}-{day_time.format(booking.load)}"
     cooled = booking.stay.map(stay => " cooled from {day_time.format(stay.start)}") else ""
     "{booking.batch.name} {times} deck {booking.deck} cart {booking.cart}{cooled}"
@@ -93,6 +94,25 @@ test "a deck that's down with a batch in it is only one deck short" {
     batch a of rye mix 4:00; batch b of quick mix 5:00
     """)
     == ["b 05:00-05:05 deck 1 cart 1", "a 04:00-05:00 deck 0 cart 0"]
+}
+
+const mixed_rye = "{one_deck}; batch a of rye mix 4:30; mixed a at 4:00"
+
+test "a mixed batch proofs from its recorded time, and is lost once its tolerance has run out" {
+  expect summary("{mixed_rye}; now 4:00") == ["a 04:00-05:00 deck 0 cart 0"]
+  expect summary("{mixed_rye}; now 5:10") == ["a 04:00-05:10 deck 0 cart 0"]
+  expect summary("{mixed_rye}; now 5:11; cooler holds 1 slows 4") == ["a lost"]
+}
+
+test "a mixed batch can be cooled from now on, but not from a minute that has passed" {
+  rest = "{mixed_rye}; cooler holds 1 slows 4; down top until 5:40"
+  expect summary("{rest}; now 5:00") == ["a 04:00-05:40 deck 0 cart 0 cooled from 05:00"]
+  expect summary("{rest}; now 5:01") == ["a lost"]
+}
+
+test "a lost batch leaves its chance to the next" {
+  expect summary("{mixed_rye}; down top until 5:30; now 4:30; batch b of rye mix 4:30")
+    == ["a lost", "b 04:30-05:30 deck 0 cart 0"]
 }
 
 const three_ryes = "batch a of rye mix 4:00; batch b of rye mix 4:00; batch c of rye mix 4:00"
@@ -180,7 +200,7 @@ test "each batch is loaded, properly proofed, as soon as a deck and a cart are f
   sample: Sample,
 ) {
   day = sample.to_plan()
-  bookings = book_day(day)
+  bookings = book_day(day).bookings
   expect bookings.map(booking => booking.batch).sorted_by(batch => batch.name[..])
     == day.batches.sorted_by(batch => batch.name[..])
 

@@ -5,7 +5,7 @@ import ./journal { Event, Journal, Step }
 import ./pace
 import ./plan { Plan }
 import ./proofing { Progress }
-import ./schedule { Booking }
+import ./schedule { Booking, Schedule }
 import ./shift_clock { ShiftClock }
 
 // Passes `announce` the events of each minute in which something happens, in order. A minute at the
@@ -13,19 +13,26 @@ import ./shift_clock { ShiftClock }
 // `equipment.stations(day)`.
 pub fn run_day<E>(
   day: Plan,
-  bookings: [Booking],
+  booked: Schedule,
   minute_length: Duration,
   announce: fn([Event]) fails E,
 ) {
   // An event only has its batch's number, so the timeline relies on this to find its booking.
-  claim before run_batch(plan, batch, booking) { plan == day and bookings.get(batch) == booking }
-  claim if succeeds {
-    every batch in 0..bookings.size { run_batch(batch: batch).calls.size == 1 }
+  claim before run_batch(plan, batch, booking) {
+    plan == day and booked.bookings.get(batch) == booking
   }
 
+  claim if succeeds {
+    every batch in 0..booked.bookings.size { run_batch(batch: batch).calls.size == 1 }
+  }
+
+  bookings = booked.bookings
   first_step = bookings.map(booking => first_step_of(booking, day.start())).min() else return
-  real_time = pace.start(minute_length, first_step)
-  with ShiftClock = shift_clock.new(first_step, bookings.size), Journal = journal.new() {
+
+  // The day runs from the timeline's first line, which may be a loss.
+  first_line = if booked.lost.is_empty() { first_step } else { day.start() }
+  real_time = pace.start(minute_length, first_line)
+  with ShiftClock = shift_clock.new(first_line, bookings.size), Journal = journal.new() {
     _ = tasks.all(
       () => shift_clock.run(next_minute => {
         announce(Journal.take_all())
@@ -49,6 +56,7 @@ pub fn run_day<E>(
 fn first_step_of(booking: Booking, now: Int) -> Int {
   match booking.batch.stage {
     :unmixed => schedule.mix_due(booking.batch, now)
+    :mixed(_) => booking.stay?.start else booking.load
     :loaded(_) | :done => booking.unload(now)
   }
 }
@@ -106,13 +114,7 @@ fn run_batch(day: Plan, batch: Size, booking: Booking) {
   }
 
   dough = booking.batch.dough
-  if booking.is_pushed_back(day.start()) {
-    shift_clock.wait_until(batch, schedule.mix_due(booking.batch, day.start()))
-    record(batch, :pushed_back)
-  }
-
-  shift_clock.wait_until(batch, booking.mix)
-  mixed_at = record(batch, :mixed)
+  mixed_at = mix_if_unmixed(batch, booking, day.start())
   cooled_at = cool_if_booked(batch, booking)
   shift_clock.wait_until(batch, booking.load)
   hold = claim_booked(day, batch, booking)
@@ -179,6 +181,18 @@ spec fn has_each_step(steps: [Step], booking: Booking) -> Bool {
     and steps.count(step => step is :loaded(_)) == 1
     and steps.count_of(:unloaded) == 1
     and steps.count_of(:done) == 1
+}
+
+// Returns the minute at which the batch was mixed.
+fn mix_if_unmixed(batch: Size, booking: Booking, now: Int) -> Int {
+  if booking.batch.stage is :mixed(minute) { return minute }
+  if booking.is_pushed_back(now) {
+    shift_clock.wait_until(batch, schedule.mix_due(booking.batch, now))
+    record(batch, :pushed_back)
+  }
+
+  shift_clock.wait_until(batch, booking.mix)
+  record(batch, :mixed)
 }
 
 // Returns the minute at which the batch went into the cooler, if it did.

@@ -46,14 +46,15 @@ fn held_by(day: Plan, batch: Int) -> (Text, Int) {
 
 // Runs the day in many orders of its tasks, and checks the rules at every step.
 fn check_day(day: Plan) {
-  bookings = schedule.book_day(day)
-  sheet = timeline.new(day, bookings)
+  booked = schedule.book_day(day)
+  bookings = booked.bookings
+  sheet = timeline.new(day, booked)
   var events = List<Event>(), loaded_on = Map<Int, (Text, Int)>()
   Stations.reset(day)
   always(
     () => follows_rules(Stations.kinds, Stations.batches, bookings),
     () => {
-      simulate(only: [], () => run_day(day, bookings, 0s, latest => {
+      simulate(only: [], () => run_day(day, booked, 0s, latest => {
         for event in latest.filter(event => event.step is :done) {
           expect Stations.batches.all(held => not held.has(event.batch))
         }
@@ -141,7 +142,9 @@ test "a day that's cut short leaves nothing claimed" {
 fn outcome(bookings: [Booking]) -> Text {
   sim.allow_panics(1)
   Stations.reset(rush)
-  tasks.isolated(() => run_day(rush, bookings, 0s, _ => {})) catch tasks.StopReport(_) {
+  tasks.isolated(
+    () => run_day(rush, Schedule { bookings }, 0s, _ => {})
+  ) catch tasks.StopReport(_) {
     return runtime.last_stop()?.message else "stopped"
   }
 

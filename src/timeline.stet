@@ -2,26 +2,40 @@
 import unicode
 import ./day_time
 import ./journal { Event }
-import ./plan { Plan }
-import ./schedule { Booking }
+import ./plan { Batch, Plan }
+import ./schedule { Booking, Schedule }
 
 // The columns' widths are worked out first, so that lines can be printed as their events happen.
 pub type Timeline {
   pub readonly day: read Plan,
   pub readonly bookings: [Booking],
+  pub readonly lost: [Batch],
   time_width: Int,
   name_width: Int,
 }
 
-pub fn new(day: Plan, bookings: [Booking]) -> Timeline {
-  claim result.day == day and result.bookings == bookings
+pub fn new(day: Plan, booked: Schedule) -> Timeline {
+  claim result.day == day and result.bookings == booked.bookings and result.lost == booked.lost
 
+  widths = booked.bookings.map(booking => unicode.display_width(booking.batch.name))
+    + booked.lost.map(batch => unicode.display_width(batch.name))
   Timeline {
     day,
-    bookings,
-    time_width: day_time.format(last_unload(day, bookings) else 0).size,
-    name_width: bookings.map(booking => unicode.display_width(booking.batch.name)).max() else 0,
+    bookings: booked.bookings,
+    lost: booked.lost,
+    time_width: day_time.format(last_unload(day, booked.bookings) else day.start()).size,
+    name_width: widths.max() else 0,
   }
+}
+
+// These come before all the other lines.
+pub fn Timeline.losses(self) -> Text {
+  var text = ""
+  for batch in @lost {
+    text.add(@row(@day.start(), batch.name, "lost: can't be loaded before it overproofs"))
+  }
+
+  text
 }
 
 pub fn Timeline.lines(self, events: [Event]) -> Text {
@@ -40,9 +54,12 @@ fn Timeline.line(self, event: Event) -> Text {
   )
 
   booking = @bookings[event.batch]
-  time = day_time.format(event.minute).pad_end(@time_width)
-  name = unicode.pad_end(booking.batch.name, @name_width)
-  "{time}  {name}  {@describe(booking, event.step)}\n"
+  @row(event.minute, booking.batch.name, @describe(booking, event.step))
+}
+
+fn Timeline.row(self, minute: Int, name: Str, step: Str) -> Text {
+  time = day_time.format(minute).pad_end(@time_width)
+  "{time}  {unicode.pad_end(name, @name_width)}  {step}\n"
 }
 
 fn Timeline.describe(self, booking: Booking, step: journal.Step) -> Text {
@@ -79,11 +96,13 @@ fn Timeline.describe(self, booking: Booking, step: journal.Step) -> Text {
 
 pub fn Timeline.summary(self) -> Text {
   if @day.now is none and @day.batches.is_empty() { return "No batches today.\n" }
-  end = last_unload(@day, @bookings) else return "Nothing left to bake.\n"
+  if @bookings.is_empty() and @lost.is_empty() { return "Nothing left to bake.\n" }
+  end = last_unload(@day, @bookings) else return "\nNothing left to bake: {@lost.size} lost.\n"
   batches = @bookings.size.with_noun("batch", "batches")
   cooled = @bookings.count(booking => booking.stay is not none)
   pushed = @bookings.count(booking => booking.is_pushed_back(@day.start()))
-  "\n{batches} done by {day_time.format(end)}: {cooled} cooled, {pushed} pushed back.\n"
+  lost = if @lost.is_empty() { "" } else { ", {@lost.size} lost" }
+  "\n{batches} done by {day_time.format(end)}: {cooled} cooled, {pushed} pushed back{lost}.\n"
 }
 
 fn last_unload(day: Plan, bookings: [Booking]) -> Int? {
