@@ -11,6 +11,7 @@ data LoadLine { stamp: Stamp, deck: Text, cart: Text }
 data History {
   first_line: Int,
   mixed: Stamp? = none,
+  cooled: Stamp? = none,
   loaded: LoadLine? = none,
   is_done: Bool = false,
 }
@@ -47,22 +48,41 @@ fn FloorLog.apply_to(self, planned: Plan) -> Plan {
   }
 
   batch_numbers = numbers_of(batches.map(batch => batch.name))
-  var in_oven = List<(Int, Load)>()
+  var in_oven = List<(Int, Load)>(), in_cooler = List<Int>()
   for name, history in @histories {
     edit batch = batches[look_up(batch_numbers, "batch", name, history.first_line)]
     history.check_times(name, now)
-    if history.mixed is some(mixed) { batch.stage = :mixed(mixed.minute) }
-    if history.loaded is some(loaded) {
-      load = loaded.resolve(planned, deck_numbers, batch.dough)
-      batch.stage = :loaded(load)
-      if not history.is_done { in_oven.push((loaded.stamp.line, load)) }
+    batch.stage = history.furthest_step(planned, deck_numbers, batch)
+    if batch.is_in_cooler() and history.cooled is some(cooled) { in_cooler.push(cooled.line) }
+    if batch.stage is :loaded(load) and history.loaded is some(loaded) {
+      in_oven.push((loaded.stamp.line, load))
     }
-
-    if history.is_done { batch.stage = :done }
   }
 
   check_oven(decks, in_oven.sorted_by(((line, _)) => line))
+  if planned.cooler is some(cooler) and in_cooler.sorted().get(cooler.places) is some(line) {
+    fail Mistake { line, message: "the cooler only holds {cooler.places}, and is full already" }
+  }
+
   Plan { ..planned, decks, batches, now: now.minute }
+}
+
+// The earlier steps have to be possible too.
+fn History.furthest_step(self, day: Plan, deck_numbers: Map<Text, Size>, batch: Batch) -> Stage {
+  var stage = Stage.unmixed
+  if @mixed is some(mixed) { stage = :mixed(mixed.minute) }
+  if @cooled is some(Stamp { line, minute }) {
+    mixed = @mixed
+      else fail Mistake { line, message: "{batch.name} is cooled, but was never mixed" }
+    cooler = day.cooler else fail Mistake { line, message: "there's no cooler" }
+    stage = :cooled(mixed.minute, Stay { start: minute, slowdown: cooler.slowdown })
+  }
+
+  if @loaded is some(loaded) {
+    stage = :loaded(loaded.resolve(day, deck_numbers, batch.dough))
+  }
+
+  if @is_done { :done } else { stage }
 }
 
 fn numbers_of(names: [Text]) -> Map<Text, Size> {
@@ -77,6 +97,7 @@ fn look_up(numbers: Map<Text, Size>, kind: Str, name: Str, line: Int) -> Size {
 fn History.check_times(self, batch: Str, now: Stamp) {
   var steps = List<(Text, Stamp)>()
   if @mixed is some(stamp) { steps.push(("{batch} is mixed", stamp)) }
+  if @cooled is some(stamp) { steps.push(("{batch} is cooled", stamp)) }
   if @loaded is some(loaded) { steps.push(("{batch} is loaded", loaded.stamp)) }
   for (step, stamp) in steps { check_order(step, stamp, "now is", now) }
   for i in 1..steps.size {

@@ -23,14 +23,19 @@ pub data Deck { name: Text, temperature: Positive, down_until: Size = 0 }
 // It takes `slowdown` minutes in the cooler to proof as much as in one minute outside it.
 pub data Cooler { places: Positive, slowdown: Slowdown }
 
+// A stay in the cooler, which lasts from `start` until the batch is loaded.
+pub data Stay { start: Int, slowdown: Slowdown }
+
 // `deck` is an index into the plan's decks, and `cart` counts from 0.
 pub data Load { minute: Size, deck: Size, cart: Size }
 
 // The furthest step that the floor has recorded for a batch.
-pub type Stage = unmixed | mixed(minute: Size) | loaded(Load) | done
+pub type Stage = unmixed | mixed(minute: Size) | cooled(mix: Size, Stay) | loaded(Load) | done
 
 // `mix` is the minute at which the lead would like to mix it.
 pub data Batch { name: Text, dough: Dough, mix: Size, stage: Stage = :unmixed }
+
+pub fn Batch.is_in_cooler(self) -> Bool { @stage is :cooled(_, _) }
 
 pub fn Batch.recorded_load(self) -> Load? {
   if @stage is :loaded(load) { load } else { none }

@@ -2,7 +2,7 @@
 part floor_log
 
 import ./day_time
-import ./plan { Batch, Cooler, Deck, Dough, Load, Plan, Positive, Slowdown, Stage, Whole }
+import ./plan { Batch, Cooler, Deck, Dough, Load, Plan, Positive, Slowdown, Stage, Stay, Whole }
 
 // `line` is none for a mistake in the plan as a whole.
 pub data Mistake { line: Int?, message: Text }
@@ -77,6 +77,11 @@ fn Draft.add(edit self, line: Int, text: Str) {
       refuse_repeat(history.mixed is not none, "mixed {name}")
       history.mixed = Stamp { line, minute: time_of(at) }
     }
+    ["cooled", name, "at", at] => {
+      edit history = @floor.history_of(name, line)
+      refuse_repeat(history.cooled is not none, "cooled {name}")
+      history.cooled = Stamp { line, minute: time_of(at) }
+    }
     ["loaded", name, "at", at, "on", deck, "with", "cart", cart] => {
       edit history = @floor.history_of(name, line)
       refuse_repeat(history.loaded is not none, "loaded {name}")
@@ -108,10 +113,11 @@ table form_of(keyword: Str) -> Str {
   "batch"  => "batch NAME of DOUGH mix HH:MM"
   "now"    => "now HH:MM"
   "mixed"  => "mixed BATCH at HH:MM"
+  "cooled" => "cooled BATCH at HH:MM"
   "loaded" => "loaded BATCH at HH:MM on DECK with cart NUMBER"
   "done"   => "done BATCH"
   "down"   => "down DECK until HH:MM"
-  else     => "a line that begins with deck, carts, cooler, dough or batch, or with now, mixed, loaded, done or down"
+  else     => "a line that begins with deck, carts, cooler, dough or batch, or with now, mixed, cooled, loaded, done or down"
 }
 
 fn refuse_repeat(is_repeat: Bool, what: Str) {

@@ -22,7 +22,7 @@ fn complaint(lines: Str) -> Text {
 }
 
 test complaint {
-  "oven top"                                       => "4: expected a line that begins with deck, carts, cooler, dough or batch, or with now, mixed, loaded, done or down"
+  "oven top"                                       => "4: expected a line that begins with deck, carts, cooler, dough or batch, or with now, mixed, cooled, loaded, done or down"
   "deck low 230"                                   => "4: expected deck NAME at DEGREES"
   "deck top at 200"                                => "4: deck top is given twice"
   "carts 3"                                        => "4: the number of carts is given twice"
@@ -178,4 +178,29 @@ test mix_complaint {
   "mixed a at 5:01; done a"          => "8: a is mixed at 05:01 (line 8), but now is at 05:00 (line 7)"
   "mixed a at 4:01; loaded a at 4:00 on top with cart 1" => "9: a is mixed at 04:01 (line 8), but a is loaded at 04:00 (line 9)"
   "loaded a at 4:00 on top with cart 1; mixed a at 4:01" => "9: a is mixed at 04:01 (line 9), but a is loaded at 04:00 (line 8)"
+}
+
+// These lines begin on line 10.
+fn cooler_complaint(lines: Str) -> Text {
+  mix_complaint("cooler holds 1 slows 2; mixed a at 4:00; {lines}")
+}
+
+test cooler_complaint {
+  "cooled a at 4:00"                   => "accepted"
+  "cooled a"                           => "10: expected cooled BATCH at HH:MM"
+  "cooled a at 4:10; cooled a at 4:10" => "11: cooled a is given twice"
+  "cooled b at 4:10; done b"           => "10: b is cooled, but was never mixed"
+  "cooled a at 5:01"                   => "10: a is cooled at 05:01 (line 10), but now is at 05:00 (line 7)"
+  "cooled a at 3:59"                   => "10: a is mixed at 04:00 (line 9), but a is cooled at 03:59 (line 10)"
+  "loaded a at 4:09 on top with cart 1; cooled a at 4:10" => "11: a is cooled at 04:10 (line 11), but a is loaded at 04:09 (line 10)"
+}
+
+expect mix_complaint("mixed a at 4:00; cooled a at 4:10") == "9: there's no cooler"
+
+test "only the batches that are still in the cooler have to fit in it" {
+  both = "mixed b at 4:00; cooled b at 4:20; cooled a at 4:10"
+  expect cooler_complaint(both) == "12: the cooler only holds 1, and is full already"
+  expect cooler_complaint("{both}; mixed c at 4:00; cooled c at 4:00") == cooler_complaint(both)
+  gone = each("done a", "loaded b at 4:30 on top with cart 1")
+  expect cooler_complaint("{both}; {gone}") == "accepted"
 }

@@ -157,6 +157,127 @@ test "the columns fit a loss, and losses come first" with scenarios {
   )
 }
 
+const morning = """
+  {bakery}
+  batch baguette-1 of baguette mix 04:00
+  batch baguette-2 of baguette mix 04:00
+  batch baguette-3 of baguette mix 04:00
+  batch country-1 of country mix 04:30
+  batch brioche-1 of brioche mix 04:00
+  """
+
+test "a morning that has gone to plan carries on as it was posted" with scenarios {
+  expect_timeline(
+    """
+      {morning}
+      now 05:10
+      mixed baguette-1 at 04:00; mixed baguette-2 at 04:00; mixed brioche-1 at 04:00
+      mixed country-1 at 04:30; mixed baguette-3 at 04:50
+      loaded baguette-1 at 05:00 on top with cart 1; cooled baguette-2 at 05:05
+      """,
+    """
+      05:15  brioche-1   load deck low (190°) with cart 2, proofed 75 min
+      05:25  baguette-1  unload deck top, release cart 1
+      05:25  baguette-1  done
+      05:25  baguette-2  load deck top (240°) with cart 1 from the cooler, proofed 70 min
+      05:45  brioche-1   unload deck low, release cart 2
+      05:45  brioche-1   done
+      05:50  baguette-2  unload deck top, release cart 1
+      05:50  baguette-2  done
+      05:50  baguette-3  load deck top (240°) with cart 1, proofed 60 min
+      06:15  baguette-3  unload deck top, release cart 1
+      06:15  baguette-3  done
+      06:15  country-1   load deck top (240°) with cart 1, proofed 105 min
+      07:00  country-1   unload deck top, release cart 1
+      07:00  country-1   done
+
+      5 batches done by 07:00: 0 cooled, 0 pushed back.
+      """,
+  )
+}
+
+test "a failed deck loses the batch in the cooler, and another gets its place" with scenarios {
+  expect_timeline(
+    """
+      {morning}
+      now 05:10; down top until 05:40
+      loaded baguette-1 at 05:00 on top with cart 1
+      mixed baguette-2 at 04:00; cooled baguette-2 at 05:05
+      mixed brioche-1 at 04:00; mixed country-1 at 04:30
+      """,
+    """
+      05:10  baguette-2  lost: can't be loaded before it overproofs
+      05:10  baguette-3  mix baguette
+      05:15  brioche-1   load deck low (190°) with cart 2, proofed 75 min
+      05:25  baguette-1  unload deck top, release cart 1
+      05:25  baguette-1  done
+      05:45  brioche-1   unload deck low, release cart 2
+      05:45  brioche-1   done
+      06:10  baguette-3  load deck top (240°) with cart 1, proofed 60 min
+      06:15  country-1   move to the cooler until 06:35
+      06:35  baguette-3  unload deck top, release cart 1
+      06:35  baguette-3  done
+      06:35  country-1   load deck top (240°) with cart 1 from the cooler, proofed 110 min
+      07:20  country-1   unload deck top, release cart 1
+      07:20  country-1   done
+
+      4 batches done by 07:20: 1 cooled, 0 pushed back, 1 lost.
+      """,
+  )
+}
+
+test "a batch that was cooled early finishes its proof there, past midnight" with scenarios {
+  expect_timeline(
+    """
+      {bakery}
+      batch a of baguette mix 22:30; batch b of brioche mix 22:50
+      now 23:50; down low until 00:40+1; down top until 22:00
+      mixed a at 22:40; cooled a at 23:33; mixed b at 23:20
+      """,
+    """
+      00:01+1  a  load deck top (240°) with cart 1 from the cooler, proofed 60 min
+      00:26+1  a  unload deck top, release cart 1
+      00:26+1  a  done
+      00:40+1  b  load deck low (190°) with cart 1, proofed 80 min
+      01:10+1  b  unload deck low, release cart 1
+      01:10+1  b  done
+
+      2 batches done by 01:10+1: 0 cooled, 0 pushed back.
+      """,
+  )
+}
+
+test "a batch that has only just gone into the cooler is fetched from it" with scenarios {
+  expect_timeline(
+    "{bakery}; batch a of baguette mix 04:00; mixed a at 04:00; cooled a at 05:05; now 05:05",
+    """
+      05:05  a  load deck top (240°) with cart 1 from the cooler, proofed 65 min
+      05:30  a  unload deck top, release cart 1
+      05:30  a  done
+
+      1 batch done by 05:30: 0 cooled, 0 pushed back.
+      """,
+  )
+}
+
+test "a record that can't be true is a mistake in the plan" with scenarios {
+  (record, complaint) = each(
+    (
+      "now 05:10\nloaded a at 05:00 on top with cart 1\nloaded b at 05:05 on low with cart 1",
+      "line 12: cart 1 has two batches that aren't done",
+    ),
+    (
+      "now 04:10\nmixed a at 04:11",
+      "line 11: a is mixed at 04:11 (line 11), but now is at 04:10 (line 10)",
+    ),
+  )
+  plan = "{bakery}\nbatch a of baguette mix 04:00\nbatch b of brioche mix 03:45\n{record}"
+  with_tool(() => {
+    expect run_command("-", input: plan)
+      == CommandResult { exit_code: 1, stderr: "sequencer: {complaint}\n" }
+  })
+}
+
 test "there may be nothing left to bake" with scenarios {
   batches = each("", "batch a of baguette mix 04:00; done a")
   expect_timeline("{bakery}; now 05:00; {batches}", "Nothing left to bake.")

@@ -4,11 +4,8 @@ part schedule_rules
 
 import ./handout { Need, Unit }
 import ./occupancy { Occupancy, Span }
-import ./plan { Batch, Cooler, Dough, Plan, Slowdown }
-import ./proofing
-
-// A stay in the cooler, which lasts from `start` until the batch is loaded.
-pub data Stay { start: Int, slowdown: Slowdown }
+import ./plan { Batch, Cooler, Dough, Plan, Stay }
+import ./proofing { Progress }
 
 // `deck` is an index into the plan's decks, and `cart` counts from 0. For a batch that's already in
 // the oven, `mix` and `stay` no longer matter, and are just the plan's mix time and none.
@@ -149,8 +146,10 @@ fn choose_times(day: Plan) -> List<Timing> {
   timings
 }
 
-// How much is in use at each minute. The decks are counted by their temperature.
-type Diary { decks: Map<Int, Occupancy>, carts: Occupancy, cooler: Occupancy }
+// How much is in use at each minute. The decks are counted by their temperature. A batch that's in
+// the cooler already may stay any length of time, so until it has chosen, its place is left out of
+// `cooler_places`.
+type Diary { decks: Map<Int, Occupancy>, carts: Occupancy, cooler: Occupancy, cooler_places: Int }
 
 // A deck or a cart that can't be had yet counts as in use from the start of the day.
 fn Diary.new(day: Plan) -> Diary {
@@ -158,6 +157,7 @@ fn Diary.new(day: Plan) -> Diary {
     decks: busy_by_kind(deck_stock(day)),
     carts: busy_by_kind(cart_stock(day)).get(0) else Occupancy(),
     cooler: Occupancy(),
+    cooler_places: (day.cooler?.places else 0) - day.batches.count(batch => batch.is_in_cooler()),
   }
 }
 
@@ -203,18 +203,21 @@ fn Diary.find_timing(self, day: Plan, batch: Batch, earlier: ProofOnly<List<Timi
   deck_count = day.decks.count(deck => deck.temperature == temperature)
   ready = ready_at(batch, day.start())
   load = first_load(ready, batch.dough.bake, decks, deck_count, @carts, day.carts)
-  arrange(batch, load, day.start(), day.cooler, @cooler)
+  @arrange(day, batch, load)
 }
 
 fn Diary.enter(edit self, timing: Timing, earlier: ProofOnly<List<Timing>>) {
   proved require @counts(earlier)
   claim @counts(earlier + [timing])
 
+  if timing.batch.is_in_cooler() { @cooler_places += 1 }
   if timing.is_lost { return }
   bake = Span { start: timing.load, end: timing.load + timing.batch.dough.bake }
   @decks.get_or_insert(timing.batch.dough.temperature, Occupancy()).add(bake)
   @carts.add(bake)
-  if timing.stay is some(stay) { @cooler.add(Span { start: stay.start, end: timing.load }) }
+  if timing.stay is some(stay) and stay.start < timing.load {
+    @cooler.add(Span { start: stay.start, end: timing.load })
+  }
 }
 
 // The last minute at which a batch can be loaded, if it's mixed on time and left to proof.
@@ -225,6 +228,9 @@ fn ready_at(batch: Batch, now: Int) -> Int {
   match batch.stage {
     :unmixed => mix_due(batch, now) + batch.dough.proof
     :mixed(mix) => max(mix + batch.dough.proof, now)
+    :cooled(mix, stay) => {
+      max(stay.start + max(batch.dough.proof - (stay.start - mix), 0) * stay.slowdown, now)
+    }
     :loaded(_) | :done => panic("a batch that has been loaded has nothing to choose")
   }
 }
@@ -264,24 +270,40 @@ fn first_load(
 
 // Gets a batch to its load properly proofed: by waiting if it can, or else by way of the cooler, or
 // else by mixing it later. If it's too late for that, the batch is lost.
-fn arrange(batch: Batch, load: Int, now: Int, cooler: Cooler?, taken: Occupancy) -> Timing {
-  mix = if batch.stage is :mixed(minute) { minute } else { batch.mix }
-  waiting = Timing { batch, mix, stay: none, load }
-  if batch.stage is :mixed(_) or mix >= now {
-    if load <= mix + batch.dough.proof + batch.dough.tolerance { return waiting }
-    if find_stay(waiting, now, cooler, taken) is some(stay) { return Timing { ..waiting, stay } }
+fn Diary.arrange(self, day: Plan, batch: Batch, load: Int) -> Timing {
+  match batch.stage {
+    :unmixed => {
+      if batch.mix >= day.start() and @keep(day, batch, batch.mix, load) is some(timing) {
+        return timing
+      }
+
+      // The proof then ends just as the batch is loaded, which leaves all of its tolerance to
+      // spare.
+      Timing { batch, mix: load - batch.dough.proof, stay: none, load }
+    }
+    :mixed(mix) => @keep(day, batch, mix, load)
+      else Timing { batch, mix, stay: none, load, is_lost: true }
+    :cooled(mix, stay) => {
+      progress = Progress {
+        warm: stay.start - mix,
+        cooled: load - stay.start,
+        slowdown: stay.slowdown,
+      }
+
+      Timing { batch, mix, stay, load, is_lost: not progress.can_load(batch.dough) }
+    }
+    :loaded(_) | :done => panic("a batch that has been loaded has nothing to choose")
   }
-
-  if batch.stage is :mixed(_) { return Timing { ..waiting, is_lost: true } }
-
-  // The proof then ends just as the batch is loaded, which leaves all of its tolerance to spare.
-  Timing { ..waiting, mix: load - batch.dough.proof }
 }
 
-fn find_stay(waiting: Timing, now: Int, cooler: Cooler?, taken: Occupancy) -> Stay? {
-  Timing { batch, mix, load, .. } = waiting
-  Cooler { places, slowdown } = try cooler
+// Keeps a batch that's mixed at `mix` from overproofing until `load`, if that can be done.
+fn Diary.keep(self, day: Plan, batch: Batch, mix: Int, load: Int) -> Timing? {
+  waiting = Timing { batch, mix, stay: none, load }
+  if load <= mix + batch.dough.proof + batch.dough.tolerance { return waiting }
+
+  slowdown = try day.cooler?.slowdown
   start = load - try proofing.shortest_stay(batch.dough, load - mix, slowdown)
-  if start < now or not taken.has_room(Span { start, end: load }, places) { return none }
-  Stay { start, slowdown }
+  if start < day.start() or @cooler_places <= 0 { return none }
+  if not @cooler.has_room(Span { start, end: load }, @cooler_places) { return none }
+  Timing { ..waiting, stay: Stay { start, slowdown } }
 }

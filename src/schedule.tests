@@ -115,6 +115,36 @@ test "a lost batch leaves its chance to the next" {
     == ["a lost", "b 04:30-05:30 deck 0 cart 0"]
 }
 
+const cooled_rye = "{mixed_rye}; cooler holds 1 slows 4"
+
+test "a cooled batch is loaded once its slower proof has reached the minimum" {
+  expect summary("{cooled_rye}; cooled a at 4:50; now 4:50")
+    == ["a 04:00-05:30 deck 0 cart 0 cooled from 04:50"]
+  expect summary("{cooled_rye}; cooled a at 4:50; now 6:10")
+    == ["a 04:00-06:10 deck 0 cart 0 cooled from 04:50"]
+  expect summary("{cooled_rye}; cooled a at 4:50; now 6:11") == ["a lost"]
+  expect summary("{cooled_rye}; cooled a at 5:11; now 5:11") == ["a lost"]
+}
+
+test "a cooled batch's place is taken until it has chosen, and then until its load" {
+  rest = """
+    {one_deck}; deck low at 180; cooler holds 1 slows 4; down top until 5:40; now 4:00
+    batch b of rye mix 4:00; mixed a at 3:00
+    """
+
+  // b would need the cooler from 05:00, and a leaves it at 04:00.
+  expect summary("{rest}; batch a of pie mix 4:11; cooled a at 4:00")[0]
+    == "b 04:40-05:40 deck 0 cart 0"
+  expect summary("{rest}; batch a of pie mix 4:09; cooled a at 4:00")[1]
+    == "b 04:00-05:40 deck 0 cart 0 cooled from 05:00"
+
+  // A lost batch frees its place, but one that has long to go keeps it.
+  expect summary("{rest}; batch a of pie mix 4:09; cooled a at 3:58; down low until 4:07")
+    == ["a lost", "b 04:00-05:40 deck 0 cart 0 cooled from 05:00"]
+  expect summary("{rest.replace("3:00", "3:44")}; batch a of pie mix 4:09; cooled a at 3:44")[1]
+    == "b 04:40-05:40 deck 0 cart 0"
+}
+
 const three_ryes = "batch a of rye mix 4:00; batch b of rye mix 4:00; batch c of rye mix 4:00"
 
 test "the cooler is used before a mix is pushed back, as far as it has room" {

@@ -57,6 +57,7 @@ fn first_step_of(booking: Booking, now: Int) -> Int {
   match booking.batch.stage {
     :unmixed => schedule.mix_due(booking.batch, now)
     :mixed(_) => booking.stay?.start else booking.load
+    :cooled(_, _) => booking.load
     :loaded(_) | :done => booking.unload(now)
   }
 }
@@ -185,7 +186,7 @@ spec fn has_each_step(steps: [Step], booking: Booking) -> Bool {
 
 // Returns the minute at which the batch was mixed.
 fn mix_if_unmixed(batch: Size, booking: Booking, now: Int) -> Int {
-  if booking.batch.stage is :mixed(minute) { return minute }
+  if booking.batch.stage is :mixed(minute) | :cooled(minute, _) { return minute }
   if booking.is_pushed_back(now) {
     shift_clock.wait_until(batch, schedule.mix_due(booking.batch, now))
     record(batch, :pushed_back)
@@ -197,6 +198,7 @@ fn mix_if_unmixed(batch: Size, booking: Booking, now: Int) -> Int {
 
 // Returns the minute at which the batch went into the cooler, if it did.
 fn cool_if_booked(batch: Size, booking: Booking) -> Int? {
+  if booking.batch.stage is :cooled(_, recorded) { return recorded.start }
   stay = try booking.stay
   shift_clock.wait_until(batch, stay.start)
   record(batch, :cooled)

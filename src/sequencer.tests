@@ -157,7 +157,7 @@ fn rye_loaded_after(minutes: Int) -> Booking {
 }
 
 fn cooled_rye(warm: Int, cooled: Int) -> Booking {
-  stay = schedule.Stay { start: 240 + warm, slowdown: 4 }
+  stay = plan.Stay { start: 240 + warm, slowdown: 4 }
   Booking { ..rye_loaded_after(warm + cooled), stay }
 }
 

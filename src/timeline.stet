@@ -68,7 +68,7 @@ fn Timeline.describe(self, booking: Booking, step: journal.Step) -> Text {
   claim if step is :loaded(progress) {
     result
       == "load deck {booked.name} ({booked.temperature}°) with cart {booking.cart + 1}"
-        + (if progress.cooled > 0 { " from the cooler" } else { "" })
+        + (if booking.stay is not none { " from the cooler" } else { "" })
         + ", proofed {progress.warm + progress.cooled / progress.slowdown} min"
   }
 
@@ -85,7 +85,7 @@ fn Timeline.describe(self, booking: Booking, step: journal.Step) -> Text {
     :mixed => "mix {booking.batch.dough.name}"
     :cooled => "move to the cooler until {day_time.format(booking.load)}"
     :loaded(progress) => {
-      source = if progress.cooled > 0 { " from the cooler" } else { "" }
+      source = if booking.stay is not none { " from the cooler" } else { "" }
       place = "deck {deck.name} ({deck.temperature}°) with cart {cart}"
       "load {place}{source}, proofed {progress.whole_minutes()} min"
     }
@@ -99,7 +99,7 @@ pub fn Timeline.summary(self) -> Text {
   if @bookings.is_empty() and @lost.is_empty() { return "Nothing left to bake.\n" }
   end = last_unload(@day, @bookings) else return "\nNothing left to bake: {@lost.size} lost.\n"
   batches = @bookings.size.with_noun("batch", "batches")
-  cooled = @bookings.count(booking => booking.stay is not none)
+  cooled = @bookings.count(booking => booking.stay is not none and not booking.batch.is_in_cooler())
   pushed = @bookings.count(booking => booking.is_pushed_back(@day.start()))
   lost = if @lost.is_empty() { "" } else { ", {@lost.size} lost" }
   "\n{batches} done by {day_time.format(end)}: {cooled} cooled, {pushed} pushed back{lost}.\n"
