@@ -278,6 +278,30 @@ test "a record that can't be true is a mistake in the plan" with scenarios {
   })
 }
 
+test "an unmixed batch gives way to save one that's mixed" with scenarios {
+  expect_timeline(
+    """
+      deck top at 240; carts 1
+      dough baguette proof 60 tolerance 10 bake 25 at 240
+      dough country proof 90 tolerance 20 bake 45 at 240
+      batch stick of baguette mix 04:00; batch loaf of country mix 04:00
+      now 04:28; mixed loaf at 04:00
+      """,
+    """
+      04:28  stick  don't mix yet: pushed back to 05:15
+      05:15  stick  mix baguette
+      05:30  loaf   load deck top (240°) with cart 1, proofed 90 min
+      06:15  loaf   unload deck top, release cart 1
+      06:15  loaf   done
+      06:15  stick  load deck top (240°) with cart 1, proofed 60 min
+      06:40  stick  unload deck top, release cart 1
+      06:40  stick  done
+
+      2 batches done by 06:40: 0 cooled, 1 pushed back.
+      """,
+  )
+}
+
 test "there may be nothing left to bake" with scenarios {
   batches = each("", "batch a of baguette mix 04:00; done a")
   expect_timeline("{bakery}; now 05:00; {batches}", "Nothing left to bake.")

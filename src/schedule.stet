@@ -106,8 +106,27 @@ fn need_of(timing: Timing, kind: Int, held: Size?) -> Need {
   Need { kind, start: timing.load, end: timing.load + timing.batch.dough.bake, held }
 }
 
-// The batch whose tolerance would run out first gets the first choice.
+// The batch whose tolerance would run out first gets the first choice. If that loses any, the dough
+// that's already mixed gets another try, ahead of the rest.
 fn choose_times(day: Plan) -> List<Timing> {
+  left = day.batches.filter(batch => batch.stage is not :done)
+  usual = take_turns(day, left.sorted_by(last_load))
+  if count_lost(usual) == 0 { return usual }
+  rescue = take_turns(day, left.sorted_by(rescue_rank))
+  if count_lost(rescue) < count_lost(usual) { rescue } else { usual }
+}
+
+fn count_lost(timings: [Timing]) -> Int { timings.count(timing => timing.is_lost) }
+
+fn rescue_rank(batch: Batch) -> (Int, Int) {
+  match batch.stage {
+    :mixed(mix) | :cooled(mix, _) => (0, mix + batch.dough.proof + batch.dough.tolerance)
+    :unmixed | :loaded(_) | :done => (1, last_load(batch))
+  }
+}
+
+// Each batch in `queue` makes the best of what's left by those before it.
+fn take_turns(day: Plan, queue: [Batch]) -> List<Timing> {
   claim is_permutation(result.map(timing => timing.batch), day.batches)
   claim every timing in result { is_well_timed(day, timing) }
   claim is_never_overbooked(day, result)
@@ -125,7 +144,7 @@ fn choose_times(day: Plan) -> List<Timing> {
 
   var diary = Diary(day)
   var timings = List<Timing>()
-  for batch in day.batches.filter(batch => batch.stage is not :done).sorted_by(last_load) {
+  for batch in queue {
     invariant diary.counts(timings)
     invariant is_never_overbooked(day, timings)
     invariant every i, timing in timings { waits_only_for_room(day, timings[..i], timing) }

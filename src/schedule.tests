@@ -145,6 +145,30 @@ test "a cooled batch's place is taken until it has chosen, and then until its lo
     == "b 04:40-05:40 deck 0 cart 0"
 }
 
+test "mixed batches choose by the plan's times, unless their own times lose fewer" {
+  rest = "{one_deck}; now 4:30; batch a of rye mix 4:00; batch b of rye mix 4:01"
+  expect summary("{rest}; mixed a at 4:30; mixed b at 4:00")
+    == ["b 04:00-05:00 deck 0 cart 0", "a 04:30-05:40 deck 0 cart 0"]
+
+  // Either order loses one.
+  expect summary("{rest}; mixed a at 4:29; mixed b at 4:00")
+    == ["b lost", "a 04:29-05:29 deck 0 cart 0"]
+}
+
+test "on the second try, the plan's order breaks a tie between mixed batches" {
+  expect summary("""
+    {one_deck}; now 4:00; batch first of rye mix 3:00
+    batch z of bun mix 4:10; batch a of bun mix 4:05; mixed a at 3:30; mixed z at 3:30
+    dough tart proof 30 tolerance 0 bake 10 at 230; batch t of tart mix 3:00; mixed t at 4:00
+    """)
+    == [
+      "t 04:00-04:30 deck 0 cart 0",
+      "z 03:30-04:40 deck 0 cart 0",
+      "a 03:30-05:00 deck 0 cart 0",
+      "first 04:20-05:20 deck 0 cart 0",
+    ]
+}
+
 const three_ryes = "batch a of rye mix 4:00; batch b of rye mix 4:00; batch c of rye mix 4:00"
 
 test "the cooler is used before a mix is pushed back, as far as it has room" {
