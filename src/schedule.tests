@@ -1,6 +1,7 @@
 import ./day_time
+import ./plain_schedule
 import ./plan_file
-import ./sample_plans { Sample }
+import ./sample_plans { Sample, Underway }
 
 const doughs = """
   dough rye proof 60 tolerance 10 bake 40 at 230
@@ -204,6 +205,11 @@ test "the cooler takes a batch if it has room in every minute, whoever comes and
       "e 05:30-07:20 deck 0 cart 0 cooled from 07:06",
       "f 05:30-07:50 deck 0 cart 0 cooled from 06:56",
     ]
+}
+
+test "any day that's under way is booked as trying every minute books it" (sample: Underway) {
+  day = sample.to_plan()
+  expect book_day(day) == plain_schedule.book(day)
 }
 
 // The rest of this file checks a schedule minute by minute, from the spec's words.

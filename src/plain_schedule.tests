@@ -1,0 +1,142 @@
+// Schedules a day the slow, plain way, from the ticket's words and NOTES.md. It tries every minute
+// in turn, and shares no code with the scheduler.
+import ./plan { Batch, Plan, Stay }
+import ./schedule { Booking, Schedule }
+
+pub fn book(day: Plan) -> Schedule {
+  usual = day.batches
+    .filter(batch => batch.stage != :done)
+    .sorted_by(batch => batch.mix + batch.dough.proof + batch.dough.tolerance)
+  mixed = day.batches
+    .filter(batch => recorded_mix(batch) is not none)
+    .sorted_by(batch => (recorded_mix(batch) else 0) + batch.dough.proof + batch.dough.tolerance)
+  first = book_in_order(day, usual)
+  second = book_in_order(day, mixed + usual.filter(batch => recorded_mix(batch) is none))
+  if second.lost.size < first.lost.size { second } else { first }
+}
+
+fn recorded_mix(batch: Batch) -> Int? {
+  if batch.stage is :mixed(mix) | :cooled(mix, _) { mix } else { none }
+}
+
+fn book_in_order(day: Plan, order: [Batch]) -> Schedule {
+  var bookings = List<Booking>(), lost = List<Batch>()
+  for turn, batch in order {
+    if batch.stage is :loaded(plan.Load { minute, deck, cart }) {
+      bookings.push(Booking { batch, mix: batch.mix, stay: none, load: minute, deck, cart })
+    } else if choose(day, bookings, order[turn + 1..], batch) is some(booking) {
+      bookings.push(booking)
+    } else {
+      lost.push(batch)
+    }
+  }
+
+  Schedule { bookings: hand_out(day, bookings), lost }
+}
+
+// The proof so far, in parts of which a minute in the cooler adds one.
+fn proof_parts(day: Plan, mix: Int, cooled_from: Int, load: Int) -> Int {
+  var parts = 0
+  for minute in mix..load {
+    parts += if minute < cooled_from { parts_per_minute(day) } else { 1 }
+  }
+
+  parts
+}
+
+fn parts_per_minute(day: Plan) -> Int { day.cooler?.slowdown else 1 }
+
+fn is_proofed(day: Plan, booking: Booking) -> Bool {
+  dough = booking.batch.dough
+  parts = proof_parts(day, booking.mix, booking.stay?.start else booking.load, booking.load)
+  dough.proof * parts_per_minute(day)
+    <= parts
+    <= (dough.proof + dough.tolerance) * parts_per_minute(day)
+}
+
+fn choose(day: Plan, earlier: [Booking], later: [Batch], batch: Batch) -> Booking? {
+  now = day.now else 0
+  mix = recorded_mix(batch) else max(batch.mix, now)
+  stay: Stay? = if batch.stage is :cooled(_, recorded) { recorded } else { none }
+  var load = now
+  while proof_parts(day, mix, stay?.start else load, load)
+        < batch.dough.proof * parts_per_minute(day)
+      or not can_bake(day, earlier, batch, load) {
+    load += 1
+  }
+
+  as_it_is = Booking { batch, mix, stay, load, deck: 0, cart: 0 }
+  just_in_time = Booking { ..as_it_is, mix: load - batch.dough.proof }
+  if batch.stage == :unmixed and batch.mix < now { return just_in_time }
+  if is_proofed(day, as_it_is) { return as_it_is }
+  if stay is none and day.cooler is some(cooler) {
+    for start in reverse max(mix, now)..load {
+      taken = later.count(other => other.stage is :cooled(_, _))
+        + earlier.count(other => other.stay is some(own) and own.start <= start < other.load)
+      if taken >= cooler.places { break }
+      cooled = Booking { ..as_it_is, stay: Stay { start, slowdown: cooler.slowdown } }
+      if is_proofed(day, cooled) { return cooled }
+    }
+  }
+
+  if batch.stage == :unmixed { just_in_time } else { none }
+}
+
+// The loads that are recorded, and whose bakes haven't ended by `minute`.
+fn in_oven(day: Plan, minute: Int) -> List<plan.Load> {
+  day.batches.filter_map(batch => {
+    if batch.stage is :loaded(load) and minute < load.minute + batch.dough.bake {
+      load
+    } else {
+      none
+    }
+  })
+}
+
+// The decks that suit the batch, are up and have no recorded bake in them.
+fn open_decks(day: Plan, batch: Batch, minute: Int) -> List<Size> {
+  List.filled_by(day.decks.size, deck => Size(deck)).filter(deck => {
+    day.decks[deck].temperature == batch.dough.temperature
+      and day.decks[deck].down_until <= minute
+      and not in_oven(day, minute).any(load => load.deck == deck)
+  })
+}
+
+fn called_for(bookings: [Booking], minute: Int) -> List<Booking> {
+  bookings.filter(booking => {
+    booking.batch.stage is not :loaded(_)
+      and booking.load <= minute < booking.load + booking.batch.dough.bake
+  })
+}
+
+fn can_bake(day: Plan, earlier: [Booking], batch: Batch, load: Int) -> Bool {
+  for minute in load..load + batch.dough.bake {
+    baking = called_for(earlier, minute)
+    alike = baking.count(other => other.batch.dough.temperature == batch.dough.temperature)
+    if baking.size + in_oven(day, minute).size >= day.carts { return false }
+    if alike >= open_decks(day, batch, minute).size { return false }
+  }
+
+  true
+}
+
+fn hand_out(day: Plan, timed: [Booking]) -> List<Booking> {
+  var bookings = copy timed, placed = List<Booking>()
+  for minute in 0..=(timed.map(booking => booking.load).max() else 0) {
+    for edit booking in bookings {
+      if booking.load != minute or booking.batch.stage is :loaded(_) { continue }
+      baking = called_for(placed, minute)
+      booking.deck = open_decks(day, booking.batch, minute)
+          .first_where(deck => not baking.any(other => other.deck == deck))
+        else panic("a deck was counted as free")
+      while baking.any(other => other.cart == booking.cart)
+          or in_oven(day, minute).any(load => load.cart == booking.cart) {
+        booking.cart += 1
+      }
+
+      placed.push(booking)
+    }
+  }
+
+  bookings
+}
