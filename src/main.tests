@@ -30,7 +30,7 @@ test "a plan is read from a file or from standard input" with scenarios {
 test "any day's timeline is the one that's written out minute by minute" (sample: Sample)
     with scenarios {
   day = sample.to_plan()
-  expected = plain_timeline.timeline_text(day, schedule.book_day(day).bookings)
+  expected = plain_timeline.timeline_text(day, schedule.book_day(day))
   with_tool(() => {
     expect run_command("-", input: plain_timeline.plan_text(day))
       == CommandResult { stdout: expected }

@@ -1,7 +1,7 @@
 // Writes a plan and its timeline the slow, plain way, from README.md and NOTES.md. It has no tasks,
 // and shares no code with the parser or the timeline. It's for a day that ends before midnight.
-import ./plan { Plan }
-import ./schedule { Booking }
+import ./plan { Batch, Plan }
+import ./schedule { Booking, Schedule }
 
 fn clock_time(minute: Int) -> Text { "{(minute / 60).zero_pad(2)}:{(minute % 60).zero_pad(2)}" }
 
@@ -15,12 +15,33 @@ pub fn plan_text(day: Plan) -> Text {
     text.add(" bake {dough.bake} at {dough.temperature}\n")
   }
 
-  for deck in day.decks { text.add("deck {deck.name} at {deck.temperature}\n") }
+  for batch in day.batches { text.add(floor_lines(day, batch)) }
+  if day.now is some(now) { text.add("now {clock_time(now)}\n") }
+  for deck in day.decks {
+    if deck.down_until > 0 {
+      text.add("down {deck.name} until {clock_time(deck.down_until)}\n")
+    }
+
+    text.add("deck {deck.name} at {deck.temperature}\n")
+  }
+
   if day.cooler is some(cooler) {
     text.add("cooler holds {cooler.places} slows {cooler.slowdown}")
   }
 
   text
+}
+
+fn floor_lines(day: Plan, batch: Batch) -> Text {
+  match batch.stage {
+    :unmixed => ""
+    :mixed(mix) => "mixed {batch.name} at {clock_time(mix)}\n"
+    :cooled(mix, stay) => "cooled {batch.name} at {clock_time(stay.start)}\n"
+      + "mixed {batch.name} at {clock_time(mix)}\n"
+    :loaded(load) => "loaded {batch.name} at {clock_time(load.minute)}"
+      + " on {day.decks[load.deck].name} with cart {load.cart + 1}\n"
+    :done => "done {batch.name}\n"
+  }
 }
 
 // The order of the lines within a minute.
@@ -30,35 +51,46 @@ fn steps_at(day: Plan, booking: Booking, minute: Int, phase: Phase) -> List<Text
   dough = booking.batch.dough
   deck = day.decks[booking.deck].name
   cart = booking.cart + 1
+  now = day.now else 0
+  stage = booking.batch.stage
   match phase {
-    :unloading if minute == booking.load + dough.bake => [
+    :unloading if minute == max(booking.load + dough.bake, now) => [
       "unload deck {deck}, release cart {cart}",
       "done",
     ]
-    :loading if minute == booking.load => {
+    :loading if minute == booking.load and stage is not :loaded(_) => {
       load = "load deck {deck} ({dough.temperature}°) with cart {cart}"
       stay = booking.stay else return ["{load}, proofed {minute - booking.mix} min"]
       proofed = stay.start - booking.mix + (minute - stay.start) / stay.slowdown
       ["{load} from the cooler, proofed {proofed} min"]
     }
-    :push_back if minute == booking.batch.mix and minute != booking.mix => [
-      "don't mix yet: pushed back to {clock_time(booking.mix)}",
-    ]
-    :mixing if minute == booking.mix => ["mix {dough.name}"]
-    :cooling if booking.stay?.start == minute => [
+    :push_back
+      if stage == :unmixed and minute == max(booking.batch.mix, now) and minute != booking.mix => [
+        "don't mix yet: pushed back to {clock_time(booking.mix)}",
+      ]
+    :mixing if stage == :unmixed and minute == booking.mix => ["mix {dough.name}"]
+    :cooling if booking.stay?.start == minute and stage is not :cooled(_, _) => [
       "move to the cooler until {clock_time(booking.load)}",
     ]
     else => []
   }
 }
 
-pub fn timeline_text(day: Plan, bookings: [Booking]) -> Text {
-  name_width = day.batches.map(batch => batch.name.size).max() else return "No batches today.\n"
-  var text = "", minute = 0
-  while text.count("  done\n") < day.batches.size {
+pub fn timeline_text(day: Plan, booked: Schedule) -> Text {
+  left = day.batches.filter(batch => batch.stage != :done)
+  name_width = left.map(batch => batch.name.size).max()
+    else return if day.now is none { "No batches today.\n" } else { "Nothing left to bake.\n" }
+  now = day.now else 0
+  var text = "", minute = now - 1
+  for batch in booked.lost {
+    name = batch.name.pad_end(name_width)
+    text.add("{clock_time(now)}  {name}  lost: can't be loaded before it overproofs\n")
+  }
+
+  while text.count("  done\n") + text.count("  lost: ") < left.size {
     minute += 1
     for phase in Phase.all {
-      for booking in bookings {
+      for booking in booked.bookings {
         for step in steps_at(day, booking, minute, phase) {
           text.add("{clock_time(minute)}  {booking.batch.name.pad_end(name_width)}  {step}\n")
         }
@@ -66,7 +98,11 @@ pub fn timeline_text(day: Plan, bookings: [Booking]) -> Text {
     }
   }
 
-  batches = if day.batches.size == 1 { "1 batch" } else { "{day.batches.size} batches" }
+  done = text.count("  done\n")
+  lost = text.count("  lost: ")
+  if done == 0 { return "{text}\nNothing left to bake: {lost} lost.\n" }
+  batches = if done == 1 { "1 batch" } else { "{done} batches" }
   counts = "{text.count("move to the cooler")} cooled, {text.count("don't mix yet")} pushed back"
-  "{text}\n{batches} done by {clock_time(minute)}: {counts}.\n"
+  losses = if lost > 0 { ", {lost} lost" } else { "" }
+  "{text}\n{batches} done by {clock_time(minute)}: {counts}{losses}.\n"
 }

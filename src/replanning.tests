@@ -1,6 +1,9 @@
 // These tests replan days that are under way, with the real main on a simulated machine.
 import server/scenarios { CommandResult, run_command, start_command, wait, write_file }
 import ./main
+import ./plain_schedule
+import ./plain_timeline
+import ./sample_plans { Sample, Underway }
 
 const bakery = """
   deck top at 240
@@ -329,5 +332,57 @@ test "--minute begins with a loss, and counts the next step from it" with scenar
     wait(2s)
     expect process.stdout().ends_with("05:10  b  mix baguette\n")
     expect process.wait_for_exit(85m) == 0
+  })
+}
+
+test "any replanned timeline is the one that's worked out minute by minute" (sample: Underway)
+    with scenarios {
+  day = sample.to_plan()
+  expected = plain_timeline.timeline_text(day, plain_schedule.book(day))
+  with_tool(() => {
+    expect run_command("-", input: plain_timeline.plan_text(day))
+      == CommandResult { stdout: expected }
+  })
+}
+
+// The words of each line but the summary and the "don't mix yet" lines.
+fn steps_of(timeline: Str) -> List<List<Text>> {
+  timeline.lines()
+    .filter(line => line.starts_with("0") and not line.contains("don't mix yet"))
+    .map(line => line.words().map(word => "{word}"))
+}
+
+// What the floor writes down once it has taken a step.
+fn record_of(step: [Text]) -> Text {
+  match step {
+    [time, name, "mix", _] => "mixed {name} at {time}"
+    [time, name, "move", ..] => "cooled {name} at {time}"
+    [time, name, "load", "deck", deck, _, "with", "cart", cart, ..] => {
+      "loaded {name} at {time} on {deck} with cart {cart.trim_suffix(",")}"
+    }
+    [_, name, "done"] => "done {name}"
+    else => ""
+  }
+}
+
+// This stops after each line of the morning's timeline, so in the middle of a minute too.
+test "a floor that keeps to the timeline is given the rest of it again" (sample: Sample)
+    with scenarios {
+  set_time_limit(120s)
+  plan = plain_timeline.plan_text(sample.to_plan())
+  with_tool(() => {
+    steps = steps_of(run_command("-", input: plan).stdout)
+    var records = ""
+    for taken, step in steps {
+      // An unloading and its "done" are one step on the floor.
+      if step[2] != "done" {
+        for now in Set.of([steps[max(taken - 1, 0)][0], step[0]]) {
+          replanned = run_command("-", input: "{plan}\nnow {now}\n{records}")
+          expect replanned.exit_code == 0 and steps_of(replanned.stdout) == steps[taken..]
+        }
+      }
+
+      records.add("{record_of(step)}\n")
+    }
   })
 }
