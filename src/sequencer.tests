@@ -2,7 +2,7 @@ import runtime
 import sim
 import ./equipment { Kind }
 import ./plan_file
-import ./sample_plans { Sample }
+import ./sample_plans { Sample, Underway }
 import ./timeline
 
 // Stands in for the stations. Unlike a real one, each keeps every batch that it's given, so a
@@ -50,6 +50,12 @@ fn check_day(day: Plan) {
   bookings = booked.bookings
   sheet = timeline.new(day, booked)
   var events = List<Event>(), loaded_on = Map<Int, (Text, Int)>()
+  for batch, booking in bookings {
+    if booking.batch.stage is :loaded(load) {
+      loaded_on[batch] = (day.decks[load.deck].name, load.cart + 1)
+    }
+  }
+
   Stations.reset(day)
   always(
     () => follows_rules(Stations.kinds, Stations.batches, bookings),
@@ -59,6 +65,14 @@ fn check_day(day: Plan) {
           expect Stations.batches.all(held => not held.has(event.batch))
         }
 
+        // A batch that was in the oven already has what was recorded, for as long as it bakes.
+        for batch, booking in bookings {
+          if booking.batch.stage is :loaded(load)
+              and latest.any(event => event.minute < load.minute + booking.batch.dough.bake) {
+            expect held_by(day, batch) == loaded_on[batch]
+          }
+        }
+
         // The printed lines have to name what the batch really holds, or has just let go of.
         for event in latest {
           line = sheet.lines([event])
@@ -66,6 +80,7 @@ fn check_day(day: Plan) {
             (deck, cart) = held_by(day, event.batch)
             heat = bookings[event.batch].batch.dough.temperature
             expect line.contains(" load deck {deck} ({heat}°) with cart {cart}")
+            expect day.decks.all(other => other.name != deck or other.down_until <= event.minute)
             loaded_on[event.batch] = (deck, cart)
           } else if event.step is :unloaded {
             (deck, cart) = loaded_on[event.batch]
@@ -80,23 +95,31 @@ fn check_day(day: Plan) {
 
   // So the timeline is the same in every order.
   expect events.map(event => event.minute).is_sorted()
+  expect events.all(event => event.minute >= (day.now else 0))
   for batch, booking in bookings {
     own = events.filter(event => event.batch == batch)
-    expect own.map(event => (event.minute, event.step)) == expected_steps(booking)
+    expect own.map(event => (event.minute, event.step)) == expected_steps(booking, day.now else 0)
   }
 }
 
-fn expected_steps(booking: Booking) -> List<(Int, Step)> {
+fn expected_steps(booking: Booking, now: Int) -> List<(Int, Step)> {
+  stage = booking.batch.stage
+  unload = max(booking.load + booking.batch.dough.bake, now)
+  if stage is :loaded(_) { return [(unload, :unloaded), (unload, :done)] }
+
   var steps = List<(Int, Step)>(), progress = Progress { warm: booking.load - booking.mix }
-  if booking.mix != booking.batch.mix { steps.push((booking.batch.mix, :pushed_back)) }
-  steps.push((booking.mix, :mixed))
+  if stage is :unmixed {
+    due = max(booking.batch.mix, now)
+    if booking.mix != due { steps.push((due, :pushed_back)) }
+    steps.push((booking.mix, :mixed))
+  }
+
   if booking.stay is some(stay) {
-    steps.push((stay.start, :cooled))
+    if stage is not :cooled(_, _) { steps.push((stay.start, :cooled)) }
     warm = stay.start - booking.mix
     progress = Progress { warm, cooled: booking.load - stay.start, slowdown: stay.slowdown }
   }
 
-  unload = booking.load + booking.batch.dough.bake
   steps + [(booking.load, :loaded(progress)), (unload, :unloaded), (unload, :done)]
 }
 
@@ -126,6 +149,26 @@ test "in a rush, no deck or cart ever has two batches, whichever task runs first
 }
 
 test "nor on any other day" (sample: Sample) { check_day(sample.to_plan()) }
+
+test "nor on a day that's under way" (sample: Underway) { check_day(sample.to_plan()) }
+
+test "nor when overdue batches hand over their decks and carts just now" {
+  check_day(plan_file.parse("""
+    deck top at 230
+    deck low at 230
+    carts 2
+    dough rye proof 60 tolerance 10 bake 30 at 230
+    batch a of rye mix 04:00
+    batch b of rye mix 04:00
+    batch c of rye mix 04:30
+    batch d of rye mix 04:30
+    now 05:00
+    mixed a at 04:00
+    mixed b at 04:00
+    loaded c at 04:00 on top with cart 2
+    loaded d at 04:30 on low with cart 1
+    """))
+}
 
 data Deaf {}
 
@@ -183,4 +226,12 @@ test "the day stops rather than load a batch on a deck or a cart that it can't h
   // These are the first batch's deck, its cart, and a deck at another temperature.
   (deck, cart) = each((0, 1), (1, 0), (2, 1))
   expect outcome([first, Booking { ..second, deck, cart }]).contains("always free")
+}
+
+test "the day stops rather than load a batch whose recorded minutes put it outside its tolerance" {
+  booking = cooled_rye(69, 4)
+  stay = plan.Stay { start: 310, slowdown: 4 }
+  stage = each(plan.Stage.mixed(239), plan.Stage.cooled(240, stay))
+  wrong = Booking { ..booking, batch: plan.Batch { ..booking.batch, stage } }
+  expect outcome([wrong]).contains("within its tolerance")
 }
