@@ -14,3 +14,15 @@ awk 'BEGIN {
 # The deck is busy for 100 bakes from the end of the first proof, and only two batches can wait.
 echo '100 batches done by 21:19+135674: 98 cooled, 0 pushed back.' > expected
 tail -n 1 timeline | diff expected -
+
+# The slowest proof that a record can give: all of it is in the cooler, from the last minute.
+cat >> plan <<'END'
+now 23:59+65535
+down top until 23:59+65535
+mixed b0 at 23:59+65535
+cooled b0 at 23:59+65535
+loaded b1 at 23:59+65535 on top with cart 1000000
+END
+"$PROGRAM" plan > timeline
+echo '100 batches done by 21:19+694510674: 96 cooled, 0 pushed back.' > expected
+tail -n 1 timeline | diff expected -
