@@ -3,7 +3,7 @@ import cli
 import io
 import system
 import ./equipment { Stations }
-import ./plan { Plan }
+import ./plan { Batch, Plan }
 import ./plan_file
 import ./schedule
 import ./sequencer
@@ -28,8 +28,18 @@ type MinuteLength = Duration where it > 0s, "has to be longer than 0s"
 
 fn write_timeline(day: Plan, minute_length: Duration, add: fn([u8]) fails io.Error) {
   // The tasks and the printed lines go by the same plan and the same bookings.
-  claim before sequencer.run_day(plan, booked, _, _) { is_schedule(day, plan, booked.bookings) }
-  claim before timeline.Timeline.lines(sheet, _) { is_schedule(day, sheet.day, sheet.bookings) }
+  claim before sequencer.run_day(plan, booked, _, _) {
+    is_schedule(day, plan, booked.bookings, booked.lost)
+  }
+
+  claim before timeline.Timeline.lines(sheet, _) {
+    is_schedule(day, sheet.day, sheet.bookings, sheet.lost)
+  }
+
+  claim before timeline.Timeline.losses(sheet) {
+    is_schedule(day, sheet.day, sheet.bookings, sheet.lost)
+  }
+
   claim before equipment.stations(plan) { plan == day }
 
   booked = schedule.book_day(day)
@@ -42,8 +52,11 @@ fn write_timeline(day: Plan, minute_length: Duration, add: fn([u8]) fails io.Err
   add(sheet.summary())
 }
 
-spec fn is_schedule(day: Plan, plan: Plan, bookings: [schedule.Booking]) -> Bool {
-  plan == day and last schedule.book_day(day) returned booked and bookings == booked.bookings
+spec fn is_schedule(day: Plan, plan: Plan, bookings: [schedule.Booking], lost: [Batch]) -> Bool {
+  plan == day
+    and last schedule.book_day(day) returned booked
+    and bookings == booked.bookings
+    and lost == booked.lost
 }
 
 fn run(options: Options, day: Plan) {

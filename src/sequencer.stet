@@ -19,11 +19,17 @@ pub fn run_day<E>(
 ) {
   // An event only has its batch's number, so the timeline relies on this to find its booking.
   claim before run_batch(plan, batch, booking) {
-    plan == day and booked.bookings.get(batch) == booking
+    plan == day and booked.bookings.get(batch) == booking and booking.batch.stage is not :loaded(_)
+  }
+
+  claim before resume_bake(plan, batch, booking) {
+    plan == day and booked.bookings.get(batch) == booking and booking.batch.stage is :loaded(_)
   }
 
   claim if succeeds {
-    every batch in 0..booked.bookings.size { run_batch(batch: batch).calls.size == 1 }
+    every batch in 0..booked.bookings.size {
+      run_batch(batch: batch).calls.size + resume_bake(batch: batch).calls.size == 1
+    }
   }
 
   bookings = booked.bookings
@@ -65,16 +71,33 @@ fn first_step_of(booking: Booking, now: Int) -> Int {
 // The task of a batch that's already in the oven. The others all wait on the clock before they
 // claim anything, so it gets its deck and cart first.
 fn resume_bake(day: Plan, batch: Size, booking: Booking) {
+  claim before equipment.claim_pair(who, temperature, wanted) {
+    who == batch and asks_as_booked(day, booking, temperature, wanted)
+  }
+
+  claim before equipment.claim_pair(_, _, _) { not equipment.claim_pair returned some(_) }
+
+  // It keeps its deck and cart until its bake has ended, and frees them before it reports anything.
+  claim before Hold.release(_) {
+    has_booked_pair(day, batch, booking)
+      and has_waited_until(batch, max(booking.load + booking.batch.dough.bake, day.now else 0))
+  }
+
+  claim before Journal.record(event) {
+    event.batch == batch and Hold.release returned _ and has_freed_pair(day, booking)
+  }
+
+  claim if succeeds {
+    Journal.record.calls.map(call => call.args.event.step) == [:unloaded, :done]
+  }
+
   finish_bake(batch, claim_booked(day, batch, booking), booking.unload(day.start()))
 }
 
 fn run_batch(day: Plan, batch: Size, booking: Booking) {
   // It asks for what it was booked with, and does everything in its own name.
   claim before equipment.claim_pair(who, temperature, wanted) {
-    who == batch
-      and temperature == booking.batch.dough.temperature
-      and wanted.deck == booking.deck
-      and wanted.cart == day.decks.size + booking.cart
+    who == batch and asks_as_booked(day, booking, temperature, wanted)
   }
 
   claim before Journal.record(event) { event.batch == batch }
@@ -95,7 +118,8 @@ fn run_batch(day: Plan, batch: Size, booking: Booking) {
 
   claim before equipment.claim_pair(_, _, _) { not equipment.claim_pair returned some(_) }
 
-  // By the minutes that it reports, its proof is within its tolerance, whatever it was booked for.
+  // By the minutes that it or the floor reports, its proof is within its tolerance, whatever it
+  // was booked for.
   claim before Journal.record(load) {
     if load.step is :loaded(progress) {
       matches_journal(booking, progress, load.minute)
@@ -106,12 +130,12 @@ fn run_batch(day: Plan, batch: Size, booking: Booking) {
   }
 
   // It takes no step before it has waited for that step's minute.
-  claim before Journal.record(event) { has_waited_for(event.step, batch, booking) }
-  claim before Hold.release(_) { has_waited_for(:unloaded, batch, booking) }
+  claim before Journal.record(event) { has_waited_for(event.step, day, batch, booking) }
+  claim before Hold.release(_) { has_waited_for(:unloaded, day, batch, booking) }
 
-  // No step is left out or taken twice.
+  // No step is left out or taken twice, and none that the floor has recorded is taken again.
   claim if succeeds {
-    has_each_step(Journal.record.calls.map(call => call.args.event.step), booking)
+    has_each_step(Journal.record.calls.map(call => call.args.event.step), day, booking)
   }
 
   dough = booking.batch.dough
@@ -136,6 +160,17 @@ fn finish_bake(batch: Size, take hold: Hold, end: Int) {
   record(batch, :done)
 }
 
+spec fn asks_as_booked(
+  day: Plan,
+  booking: Booking,
+  temperature: Int,
+  wanted: equipment.Pair,
+) -> Bool {
+  temperature == booking.batch.dough.temperature
+    and wanted.deck == booking.deck
+    and wanted.cart == day.decks.size + booking.cart
+}
+
 spec fn has_booked_pair(day: Plan, batch: Int, booking: Booking) -> Bool {
   Stations.hold(booking.deck, batch) returned _
     and Stations.hold(day.decks.size + booking.cart, batch) returned _
@@ -149,9 +184,25 @@ spec fn has_freed_pair(day: Plan, booking: Booking) -> Bool {
 // `progress` has the minutes from the reported mix to any move to the cooler, and on to the load.
 spec fn matches_journal(booking: Booking, progress: Progress, loaded_at: Int) -> Bool {
   cooled_at = loaded_at - progress.cooled
-  was_recorded(:mixed, cooled_at - progress.warm) and match booking.stay {
+  was_mixed_at(booking, cooled_at - progress.warm) and match booking.stay {
     none => progress.cooled == 0
-    some(stay) => was_recorded(:cooled, cooled_at) and progress.slowdown == stay.slowdown
+    some(stay) => was_cooled_at(booking, cooled_at) and progress.slowdown == stay.slowdown
+  }
+}
+
+spec fn was_mixed_at(booking: Booking, minute: Int) -> Bool {
+  if booking.batch.stage is :mixed(mix) | :cooled(mix, _) {
+    minute == mix
+  } else {
+    was_recorded(:mixed, minute)
+  }
+}
+
+spec fn was_cooled_at(booking: Booking, minute: Int) -> Bool {
+  if booking.batch.stage is :cooled(_, stay) {
+    minute == stay.start
+  } else {
+    was_recorded(:cooled, minute)
   }
 }
 
@@ -159,9 +210,9 @@ spec fn was_recorded(step: Step, minute: Int) -> Bool {
   any Journal.record(event) returned _ { event.step == step and event.minute == minute }
 }
 
-spec fn has_waited_for(step: Step, batch: Int, booking: Booking) -> Bool {
+spec fn has_waited_for(step: Step, day: Plan, batch: Int, booking: Booking) -> Bool {
   match step {
-    :pushed_back => has_waited_until(batch, booking.batch.mix)
+    :pushed_back => has_waited_until(batch, max(booking.batch.mix, day.now else 0))
     :mixed => has_waited_until(batch, booking.mix)
     :cooled => booking.stay is some(stay) and has_waited_until(batch, stay.start)
     :loaded(_) => has_waited_until(batch, booking.load)
@@ -175,10 +226,12 @@ spec fn has_waited_until(batch: Int, minute: Int) -> Bool {
   any shift_clock.wait_until(task, due) returned _ { task == batch and due == minute }
 }
 
-spec fn has_each_step(steps: [Step], booking: Booking) -> Bool {
-  steps.count_of(:pushed_back) == Int(booking.mix > booking.batch.mix)
-    and steps.count_of(:mixed) == 1
-    and steps.count_of(:cooled) == Int(booking.stay is not none)
+spec fn has_each_step(steps: [Step], day: Plan, booking: Booking) -> Bool {
+  stage = booking.batch.stage
+  is_pushed_back = stage is :unmixed and booking.mix > max(booking.batch.mix, day.now else 0)
+  steps.count_of(:pushed_back) == Int(is_pushed_back)
+    and steps.count_of(:mixed) == Int(stage is not :mixed(_) | :cooled(_, _))
+    and steps.count_of(:cooled) == Int(booking.stay is not none and stage is not :cooled(_, _))
     and steps.count(step => step is :loaded(_)) == 1
     and steps.count_of(:unloaded) == 1
     and steps.count_of(:done) == 1
@@ -198,8 +251,8 @@ fn mix_if_unmixed(batch: Size, booking: Booking, now: Int) -> Int {
 
 // Returns the minute at which the batch went into the cooler, if it did.
 fn cool_if_booked(batch: Size, booking: Booking) -> Int? {
-  if booking.batch.stage is :cooled(_, recorded) { return recorded.start }
   stay = try booking.stay
+  if booking.batch.stage is :cooled(_, recorded) { return recorded.start }
   shift_clock.wait_until(batch, stay.start)
   record(batch, :cooled)
 }

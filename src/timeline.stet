@@ -30,12 +30,20 @@ pub fn new(day: Plan, booked: Schedule) -> Timeline {
 
 // These come before all the other lines.
 pub fn Timeline.losses(self) -> Text {
-  var text = ""
-  for batch in @lost {
-    text.add(@row(@day.start(), batch.name, "lost: can't be loaded before it overproofs"))
-  }
+  claim result.bytes == @lost.flat_map(batch => @loss(batch).bytes)
 
+  var text = ""
+  for batch in @lost { text.add(@loss(batch)) }
   text
+}
+
+fn Timeline.loss(self, batch: Batch) -> Text {
+  claim result.starts_with("{day_time.format(@day.now else 0)} ")
+  claim result.ends_with(
+    "  {unicode.pad_end(batch.name, @name_width)}  lost: can't be loaded before it overproofs\n"
+  )
+
+  @row(@day.start(), batch.name, "lost: can't be loaded before it overproofs")
 }
 
 pub fn Timeline.lines(self, events: [Event]) -> Text {
