@@ -48,11 +48,20 @@ pub data Plan {
   cooler: Cooler?,
   batches: List<Batch>,
   now: Size? = none,
-} where batches.all(batch => has_deck_for(decks, batch.dough))
+}
+  where batches.all(batch => has_deck_for(decks, batch.dough))
+    and batches.all(batch => is_possible_stay(batch.stage, cooler, now else 0))
+    and batches.count(batch => batch.stage is :cooled(_, _)) <= (cooler?.places else 0)
 
 // The first minute in which anything may be called for.
 pub fn Plan.start(self) -> Size { @now else 0 }
 
 pub fn has_deck_for(decks: [Deck], dough: Dough) -> Bool {
   decks.any(deck => deck.temperature == dough.temperature)
+}
+
+// If the batch is in the cooler, it's in this one, and went in between its mix and now.
+pub fn is_possible_stay(stage: Stage, cooler: Cooler?, now: Int) -> Bool {
+  :cooled(mix, stay) = stage else return true
+  mix <= stay.start <= now and cooler?.slowdown == stay.slowdown
 }

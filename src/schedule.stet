@@ -30,23 +30,30 @@ data Timing { batch: Batch, mix: Int, stay: Stay?, load: Int, is_lost: Bool = fa
 // just because another was given one particular deck or cart, when any would have done.
 pub fn book_day(day: Plan) -> Schedule {
   claim terminates
+  claim result.bookings.map(timing_of) == choose_times(day).filter(timing => not timing.is_lost)
+  claim result.lost
+    == choose_times(day).filter(timing => timing.is_lost).map(timing => timing.batch)
+  claim is_well_equipped(day, result.bookings)
 
   timings = choose_times(day)
+  saved = timings.filter(timing => not timing.is_lost)
+  prove every minute: Int { count_baking(saved, minute) == count_baking(timings, minute) }
+  prove every temperature: Int, minute: Int {
+    count_baking_at(saved, temperature, minute) == count_baking_at(timings, temperature, minute)
+  }
+
   Schedule {
-    bookings: equip(day, timings.filter(timing => not timing.is_lost)),
+    bookings: equip(day, saved),
     lost: timings.filter(timing => timing.is_lost).map(timing => timing.batch),
   }
 }
 
 // Gives each timing its deck and its cart.
 fn equip(day: Plan, timings: [Timing]) -> List<Booking> {
+  proved require is_never_overbooked(day, timings)
+    and every timing in timings { not timing.is_lost }
   claim result.map(timing_of) == timings
-  claim every booking in result { fits_bakery(day, booking) }
-  claim every j in 0..result.size {
-    every i in 0..j { never_meet(result[i], result[j]) }
-  }
-
-  claim every booking in result { has_first_free_pair(day, result, booking) }
+  claim is_well_equipped(day, result)
 
   decks = hand_out_decks(day, timings)
   carts = hand_out_carts(day, timings)
@@ -58,6 +65,24 @@ fn equip(day: Plan, timings: [Timing]) -> List<Booking> {
 
 fn hand_out_decks(day: Plan, timings: [Timing]) -> List<Size> {
   proved require is_never_overbooked(day, timings)
+    and every timing in timings { not timing.is_lost }
+  claim result.size == timings.size
+  claim every i, timing in timings {
+    if timing.batch.stage is :loaded(load) {
+      result[i] == load.deck
+    } else {
+      can_take(day, result[i], timing)
+    }
+  }
+
+  claim are_never_shared(timings, result)
+  claim every i, timing in timings {
+    every deck in 0..result[i] {
+      if is_to_load(timing) and can_take(day, deck, timing) {
+        is_given(timings, result, deck, timing.load)
+      }
+    }
+  }
 
   needs = timings.map(timing => {
     need_of(timing, timing.batch.dough.temperature, timing.batch.recorded_load()?.deck)
@@ -73,6 +98,24 @@ fn hand_out_decks(day: Plan, timings: [Timing]) -> List<Size> {
 
 fn hand_out_carts(day: Plan, timings: [Timing]) -> List<Size> {
   proved require is_never_overbooked(day, timings)
+    and every timing in timings { not timing.is_lost }
+  claim result.size == timings.size
+  claim every i, timing in timings {
+    if timing.batch.stage is :loaded(load) {
+      result[i] == load.cart
+    } else {
+      result[i] < day.carts and not is_cart_out(day, result[i], timing.load)
+    }
+  }
+
+  claim are_never_shared(timings, result)
+  claim every i, timing in timings {
+    every cart in 0..result[i] {
+      if is_to_load(timing) and not is_cart_out(day, cart, timing.load) {
+        is_given(timings, result, cart, timing.load)
+      }
+    }
+  }
 
   needs = timings.map(timing => need_of(timing, 0, timing.batch.recorded_load()?.cart))
   prove every need in needs {
@@ -82,10 +125,41 @@ fn hand_out_carts(day: Plan, timings: [Timing]) -> List<Size> {
   handout.hand_out(cart_stock(day), needs)
 }
 
+// `given` has each timing's deck, or each one's cart.
+spec fn are_never_shared(timings: [Timing], given: [Size]) -> Bool {
+  given.size == timings.size and every j in 0..timings.size {
+    every i in 0..j {
+      given[i] != given[j] or not bake_together(timings[i], timings[j])
+    }
+  }
+}
+
+spec fn is_given(timings: [Timing], given: [Size], unit: Int, minute: Int) -> Bool {
+  any j, other in timings { given.get(j) == unit and is_baking(other, minute) }
+}
+
 // A deck's kind is its temperature. It's free once it's back up, and any bake in it has ended.
 fn deck_stock(day: Plan) -> List<Unit> {
+  claim result.map(unit => unit.kind) == day.decks.map(deck => Int(deck.temperature))
+  claim every deck, unit in result {
+    every minute: Int { (minute < unit.free_from) == is_deck_out(day, deck, minute) }
+  }
+
+  claim every temperature: Int, minute: Int {
+    handout.count_busy(result, temperature, minute) == count_decks_out(day, temperature, minute)
+  }
+
   var stock = day.decks.map(deck => Unit { kind: deck.temperature, free_from: deck.down_until })
-  for batch in day.batches {
+  for done, batch in day.batches {
+    invariant stock.map(unit => unit.kind) == day.decks.map(deck => Int(deck.temperature))
+    invariant every deck, unit in stock {
+      every minute: Int {
+        (minute < unit.free_from)
+          == (minute < day.decks[deck].down_until
+            or any earlier in day.batches[..done] { has_deck(earlier, deck, minute) })
+      }
+    }
+
     if batch.stage is :loaded(load) { stock[load.deck].keep_until(load.minute + batch.dough.bake) }
   }
 
@@ -94,8 +168,27 @@ fn deck_stock(day: Plan) -> List<Unit> {
 
 // The carts are all of one kind.
 fn cart_stock(day: Plan) -> List<Unit> {
+  claim result.size == day.carts and every unit in result { unit.kind == 0 }
+  claim every cart, unit in result {
+    every minute: Int {
+      (0 <= minute < unit.free_from) == (minute >= 0 and is_cart_out(day, cart, minute))
+    }
+  }
+
+  claim every minute: Int {
+    handout.count_busy(result, 0, minute) == count_carts_out(day, minute)
+  }
+
   var stock = List.filled(day.carts, Unit { kind: 0, free_from: 0 })
-  for batch in day.batches {
+  for done, batch in day.batches {
+    invariant stock.size == day.carts and every unit in stock { unit.kind == 0 }
+    invariant every cart, unit in stock {
+      every minute: Int {
+        (minute < unit.free_from)
+          == (minute < 0 or any earlier in day.batches[..done] { has_cart(earlier, cart, minute) })
+      }
+    }
+
     if batch.stage is :loaded(load) { stock[load.cart].keep_until(load.minute + batch.dough.bake) }
   }
 
@@ -109,11 +202,40 @@ fn need_of(timing: Timing, kind: Int, held: Size?) -> Need {
 // The batch whose tolerance would run out first gets the first choice. If that loses any, the dough
 // that's already mixed gets another try, ahead of the rest.
 fn choose_times(day: Plan) -> List<Timing> {
-  left = day.batches.filter(batch => batch.stage is not :done)
-  usual = take_turns(day, left.sorted_by(last_load))
+  claim is_what_is_left(day, result.map(timing => timing.batch))
+  claim is_sound(day, result)
+
+  spec first_try = take_turns(day, usual_order(day))
+  spec second_try = take_turns(day, rescue_order(day))
+  claim result
+    == if second_try.count(timing => timing.is_lost) < first_try.count(timing => timing.is_lost) {
+      second_try
+    } else {
+      first_try
+    }
+
+  usual = take_turns(day, usual_order(day))
   if count_lost(usual) == 0 { return usual }
-  rescue = take_turns(day, left.sorted_by(rescue_rank))
+  rescue = take_turns(day, rescue_order(day))
   if count_lost(rescue) < count_lost(usual) { rescue } else { usual }
+}
+
+fn usual_order(day: Plan) -> List<Batch> {
+  claim is_what_is_left(day, result)
+  claim every j in 0..result.size {
+    every i in 0..j { deadline(result[i]) <= deadline(result[j]) }
+  }
+
+  day.batches.filter(batch => batch.stage is not :done).sorted_by(last_load)
+}
+
+fn rescue_order(day: Plan) -> List<Batch> {
+  claim is_what_is_left(day, result)
+  claim every j in 0..result.size {
+    every i in 0..j { may_be_rescued_before(result[i], result[j]) }
+  }
+
+  day.batches.filter(batch => batch.stage is not :done).sorted_by(rescue_rank)
 }
 
 fn count_lost(timings: [Timing]) -> Int { timings.count(timing => timing.is_lost) }
@@ -127,28 +249,28 @@ fn rescue_rank(batch: Batch) -> (Int, Int) {
 
 // Each batch in `queue` makes the best of what's left by those before it.
 fn take_turns(day: Plan, queue: [Batch]) -> List<Timing> {
-  claim is_permutation(result.map(timing => timing.batch), day.batches)
-  claim every timing in result { is_well_timed(day, timing) }
-  claim is_never_overbooked(day, result)
+  proved require is_what_is_left(day, queue)
+  claim result.map(timing => timing.batch) == queue
+  claim is_sound(day, result)
 
   // However the cooler is reckoned, it never gets a batch into the oven sooner.
-  claim every timing in result { timing.load >= timing.batch.mix + timing.batch.dough.proof }
-
-  // Each batch makes the best of what's left by those whose tolerances run out sooner.
-  claim every j in 0..result.size {
-    every i in 0..j { deadline(result[i].batch) <= deadline(result[j].batch) }
+  claim every timing in result {
+    if is_to_load(timing) { timing.load >= timing.mix + timing.batch.dough.proof }
   }
-
-  claim every i, timing in result { waits_only_for_room(day, result[..i], timing) }
-  claim every i, timing in result { is_least_disturbed(day, result[..i], timing) }
 
   var diary = Diary(day)
   var timings = List<Timing>()
-  for batch in queue {
-    invariant diary.counts(timings)
+  for turn, batch in queue {
+    invariant timings.map(timing => timing.batch) == queue[..turn]
+    invariant diary.counts(day, timings)
+    invariant every timing in timings { follows_record(day, timing) }
+    invariant every timing in timings {
+      if is_to_load(timing) { is_well_timed(day, timing) }
+    }
+
     invariant is_never_overbooked(day, timings)
-    invariant every i, timing in timings { waits_only_for_room(day, timings[..i], timing) }
-    invariant every i, timing in timings { is_least_disturbed(day, timings[..i], timing) }
+    invariant every minute: Int { count_cooling(timings, minute) <= open_places(day, timings) }
+    invariant every i, timing in timings { is_best_choice(day, timings[..i], timing) }
 
     // The diary has counted this batch from the start. It only takes a turn to keep its place in
     // the timeline.
@@ -158,7 +280,7 @@ fn take_turns(day: Plan, queue: [Batch]) -> List<Timing> {
     }
 
     timing = diary.find_timing(day, batch, proof_only(timings))
-    diary.enter(timing, proof_only(timings))
+    diary.enter(proof_only(day), timing, proof_only(timings))
     timings.push(timing)
   }
 
@@ -172,6 +294,8 @@ type Diary { decks: Map<Int, Occupancy>, carts: Occupancy, cooler: Occupancy, co
 
 // A deck or a cart that can't be had yet counts as in use from the start of the day.
 fn Diary.new(day: Plan) -> Diary {
+  claim result.counts(day, [])
+
   Diary {
     decks: busy_by_kind(deck_stock(day)),
     carts: busy_by_kind(cart_stock(day)).get(0) else Occupancy(),
@@ -181,8 +305,16 @@ fn Diary.new(day: Plan) -> Diary {
 }
 
 fn busy_by_kind(stock: [Unit]) -> Map<Int, Occupancy> {
+  claim every kind: Int, minute: Int {
+    count_in_use(result, kind, minute) == handout.count_busy(stock, kind, minute)
+  }
+
   var busy = Map<Int, Occupancy>()
-  for unit in stock {
+  for done, unit in stock {
+    invariant every kind: Int, minute: Int {
+      count_in_use(busy, kind, minute) == handout.count_busy(stock[..done], kind, minute)
+    }
+
     if unit.free_from > 0 {
       busy.get_or_insert(unit.kind, Occupancy()).add(Span { start: 0, end: unit.free_from })
     }
@@ -191,43 +323,49 @@ fn busy_by_kind(stock: [Unit]) -> Map<Int, Occupancy> {
   busy
 }
 
-spec fn Diary.decks_in_use(self, temperature: Int, minute: Int) -> Int {
-  if @decks.get(temperature) is some(decks) { decks.at(minute) } else { 0 }
+spec fn count_in_use(busy: Map<Int, Occupancy>, kind: Int, minute: Int) -> Int {
+  if busy.get(kind) is some(units) { units.at(minute) } else { 0 }
 }
 
-spec fn Diary.counts(self, timings: [Timing]) -> Bool {
-  (every minute: Int { @carts.at(minute) == count_baking(timings, minute) })
+spec fn Diary.counts(self, day: Plan, timings: [Timing]) -> Bool {
+  @cooler_places == open_places(day, timings)
+    and (every minute: Int { @carts.at(minute) == carts_taken(day, timings, minute) })
     and (every minute: Int { @cooler.at(minute) == count_cooling(timings, minute) })
     and every temperature: Int, minute: Int {
-      @decks_in_use(temperature, minute) == count_baking_at(timings, temperature, minute)
+      count_in_use(@decks, temperature, minute) == decks_taken(day, timings, temperature, minute)
     }
 }
 
 fn Diary.find_timing(self, day: Plan, batch: Batch, earlier: ProofOnly<List<Timing>>) -> Timing {
-  proved require @counts(earlier) and plan.has_deck_for(day.decks, batch.dough)
-  claim result.batch == batch and is_well_timed(day, result)
-  claim result.load >= batch.mix + batch.dough.proof
-  claim waits_only_for_room(day, earlier, result) and is_least_disturbed(day, earlier, result)
+  proved require @counts(day, earlier) and day.batches.has(batch)
+  claim result.batch == batch and follows_record(day, result)
+  claim result.is_lost or is_well_timed(day, result)
+  claim is_first_chance(day, earlier, batch, result.load)
+    and is_least_disturbed(day, earlier, result)
   claim every minute: Int {
-    if is_baking(result, minute) { not is_full(day, earlier, batch.dough.temperature, minute) }
-  }
-
-  claim every minute: Int {
-    if is_cooling(result, minute) { count_cooling(earlier, minute) < cooler_places(day) }
+    if is_cooling(result, minute) and batch.stage is not :cooled(_, _) {
+      count_cooling(earlier, minute) < open_places(day, earlier)
+    }
   }
 
   temperature = batch.dough.temperature
   unused = Occupancy()
   decks = @decks.get(temperature) else unused
   deck_count = day.decks.count(deck => deck.temperature == temperature)
-  ready = ready_at(batch, day.start())
+  ready = ready_at(day, batch)
   load = first_load(ready, batch.dough.bake, decks, deck_count, @carts, day.carts)
+  prove every minute: Int {
+    is_full(day, earlier, temperature, minute)
+      == (decks.at(minute) >= deck_count or @carts.at(minute) >= day.carts)
+  }
+
+  prove is_first_chance(day, earlier, batch, load)
   @arrange(day, batch, load)
 }
 
-fn Diary.enter(edit self, timing: Timing, earlier: ProofOnly<List<Timing>>) {
-  proved require @counts(earlier)
-  claim @counts(earlier + [timing])
+fn Diary.enter(edit self, day: ProofOnly<Plan>, timing: Timing, earlier: ProofOnly<List<Timing>>) {
+  proved require @counts(day, earlier) and timing.batch.stage is not :loaded(_)
+  claim @counts(day, earlier + [timing])
 
   if timing.batch.is_in_cooler() { @cooler_places += 1 }
   if timing.is_lost { return }
@@ -243,7 +381,11 @@ fn Diary.enter(edit self, timing: Timing, earlier: ProofOnly<List<Timing>>) {
 fn last_load(batch: Batch) -> Int { batch.mix + batch.dough.proof + batch.dough.tolerance }
 
 // The first minute from now on by which a batch's proof can have reached its minimum.
-fn ready_at(batch: Batch, now: Int) -> Int {
+fn ready_at(day: Plan, batch: Batch) -> Int {
+  proved require day.batches.has(batch)
+  claim every minute: Int { is_ready(day, batch, minute) == (minute >= result) }
+
+  now = day.start()
   match batch.stage {
     :unmixed => mix_due(batch, now) + batch.dough.proof
     :mixed(mix) => max(mix + batch.dough.proof, now)
@@ -290,6 +432,8 @@ fn first_load(
 // Gets a batch to its load properly proofed: by waiting if it can, or else by way of the cooler, or
 // else by mixing it later. If it's too late for that, the batch is lost.
 fn Diary.arrange(self, day: Plan, batch: Batch, load: Int) -> Timing {
+  claim result.load == load
+
   match batch.stage {
     :unmixed => {
       if batch.mix >= day.start() and @keep(day, batch, batch.mix, load) is some(timing) {

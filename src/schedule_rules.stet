@@ -1,25 +1,44 @@
-// What `choose_times` and `book_day` claim of a schedule. These speak only of the plan and the
-// schedule, and share no helper with the code that they judge.
+// What the scheduler claims of a schedule. These speak only of the plan and the schedule, and share
+// no helper with the code that they judge.
 part of schedule
 
-// The batch is mixed no earlier than was asked, and is neither underproofed nor overproofed.
-spec fn is_well_timed(day: Plan, timing: Timing) -> Bool {
-  dough = timing.batch.dough
-  timing.mix >= timing.batch.mix and match timing.stay {
-    none => dough.proof <= timing.load - timing.mix <= dough.proof + dough.tolerance
-    some(stay) => timing.mix <= stay.start < timing.load
-      and day.cooler?.slowdown == stay.slowdown
-      and proofing.is_within_tolerance(
-        dough,
-        stay.start - timing.mix,
-        timing.load - stay.start,
-        stay.slowdown,
-      )
+spec fn now_of(day: Plan) -> Int { day.now else 0 }
+
+// The timeline calls for this batch to be loaded.
+spec fn is_to_load(timing: Timing) -> Bool {
+  not timing.is_lost and timing.batch.stage is not :loaded(_)
+}
+
+// What's recorded stands. Nothing is called for before now, and no mix earlier than was asked.
+spec fn follows_record(day: Plan, timing: Timing) -> Bool {
+  now = now_of(day)
+  match timing.batch.stage {
+    :unmixed => not timing.is_lost and timing.load > timing.mix >= max(timing.batch.mix, now)
+    :mixed(mix) => timing.mix == mix and timing.load >= now and (timing.stay?.start else now) >= now
+    :cooled(mix, stay) => timing.mix == mix and timing.stay == stay and timing.load >= now
+    :loaded(load) => not timing.is_lost and timing.load == load.minute and timing.stay is none
+    :done => false
   }
 }
 
+// The batch is neither underproofed nor overproofed at its load.
+spec fn is_well_timed(day: Plan, timing: Timing) -> Bool {
+  dough = timing.batch.dough
+  match timing.stay {
+    none => dough.proof <= timing.load - timing.mix <= dough.proof + dough.tolerance
+    some(stay) => timing.mix <= stay.start <= timing.load
+      and day.cooler?.slowdown == stay.slowdown
+      and would_proof(timing, timing.mix, stay.start, stay.slowdown)
+  }
+}
+
+// Mixed at `mix`, and in the cooler from `start` until its load, it would be properly proofed.
+spec fn would_proof(timing: Timing, mix: Int, start: Int, slowdown: Int) -> Bool {
+  proofing.is_within_tolerance(timing.batch.dough, start - mix, timing.load - start, slowdown)
+}
+
 spec fn is_cooling(timing: Timing, minute: Int) -> Bool {
-  timing.stay is some(stay) and stay.start <= minute < timing.load
+  not timing.is_lost and timing.stay is some(stay) and stay.start <= minute < timing.load
 }
 
 spec fn count_cooling(timings: [Timing], minute: Int) -> Int {
@@ -28,10 +47,15 @@ spec fn count_cooling(timings: [Timing], minute: Int) -> Int {
 
 spec fn cooler_places(day: Plan) -> Int { day.cooler?.places else 0 }
 
-spec fn deadline(batch: Batch) -> Int { batch.mix + batch.dough.proof + batch.dough.tolerance }
+// The places in the cooler, less those of the batches that are in it and have yet to choose.
+spec fn open_places(day: Plan, earlier: [Timing]) -> Int {
+  cooler_places(day)
+    - day.batches.count(batch => batch.stage is :cooled(_, _))
+    + earlier.count(timing => timing.batch.stage is :cooled(_, _))
+}
 
 spec fn is_baking(timing: Timing, minute: Int) -> Bool {
-  timing.load <= minute < timing.load + timing.batch.dough.bake
+  is_to_load(timing) and timing.load <= minute < timing.load + timing.batch.dough.bake
 }
 
 spec fn count_baking(timings: [Timing], minute: Int) -> Int {
@@ -44,97 +68,244 @@ spec fn count_baking_at(timings: [Timing], temperature: Int, minute: Int) -> Int
   })
 }
 
+// The batch is recorded as loaded on this deck, and its bake hasn't ended.
+spec fn has_deck(batch: Batch, deck: Int, minute: Int) -> Bool {
+  batch.stage is :loaded(load) and load.deck == deck and minute < load.minute + batch.dough.bake
+}
+
+spec fn has_cart(batch: Batch, cart: Int, minute: Int) -> Bool {
+  batch.stage is :loaded(load) and load.cart == cart and minute < load.minute + batch.dough.bake
+}
+
+// The deck is down, or still has a recorded bake in it.
+spec fn is_deck_out(day: Plan, deck: Int, minute: Int) -> Bool {
+  (0 <= deck < day.decks.size and minute < day.decks[deck].down_until)
+    or any batch in day.batches { has_deck(batch, deck, minute) }
+}
+
+spec fn is_cart_out(day: Plan, cart: Int, minute: Int) -> Bool {
+  any batch in day.batches { has_cart(batch, cart, minute) }
+}
+
 spec fn count_decks_at(day: Plan, temperature: Int) -> Int {
   day.decks.count(deck => deck.temperature == temperature)
 }
 
-// The `earlier` batches need all the carts in this minute, or all the decks at this temperature.
+spec fn count_decks_out(day: Plan, temperature: Int, minute: Int) -> Int {
+  range_list(0, day.decks.size).count(deck => {
+    day.decks.get(deck)?.temperature == temperature
+      and minute >= 0
+      and is_deck_out(day, deck, minute)
+  })
+}
+
+spec fn count_carts_out(day: Plan, minute: Int) -> Int {
+  range_list(0, day.carts).count(cart => minute >= 0 and is_cart_out(day, cart, minute))
+}
+
+// The decks that are out, and those that `timings` need.
+spec fn decks_taken(day: Plan, timings: [Timing], temperature: Int, minute: Int) -> Int {
+  count_decks_out(day, temperature, minute) + count_baking_at(timings, temperature, minute)
+}
+
+spec fn carts_taken(day: Plan, timings: [Timing], minute: Int) -> Int {
+  count_carts_out(day, minute) + count_baking(timings, minute)
+}
+
+// After the `earlier` batches, no cart is left in this minute, or no deck at this temperature.
 spec fn is_full(day: Plan, earlier: [Timing], temperature: Int, minute: Int) -> Bool {
-  count_baking(earlier, minute) >= day.carts
-    or count_baking_at(earlier, temperature, minute) >= count_decks_at(day, temperature)
+  carts_taken(day, earlier, minute) >= day.carts
+    or decks_taken(day, earlier, temperature, minute) >= count_decks_at(day, temperature)
 }
 
-// No minute needs more carts, decks at one temperature or room in the cooler than the bakery has.
+// No minute needs more carts, or more decks at one temperature, than the bakery has.
 spec fn is_never_overbooked(day: Plan, timings: [Timing]) -> Bool {
-  (every minute: Int { count_baking(timings, minute) <= day.carts })
-    and (every minute: Int { count_cooling(timings, minute) <= cooler_places(day) })
+  (every minute: Int { carts_taken(day, timings, minute) <= day.carts })
     and every temperature: Int, minute: Int {
-      count_baking_at(timings, temperature, minute) <= count_decks_at(day, temperature)
+      decks_taken(day, timings, temperature, minute) <= count_decks_at(day, temperature)
     }
 }
 
-// Any sooner bake would run into a minute that's full, whichever decks and carts the others had.
-spec fn waits_only_for_room(day: Plan, earlier: [Timing], timing: Timing) -> Bool {
-  Batch { dough, mix, .. } = timing.batch
-  every sooner in mix + dough.proof..timing.load {
-    any minute in sooner..sooner + dough.bake { is_full(day, earlier, dough.temperature, minute) }
+// By this minute its proof can have reached its minimum, if it's mixed as soon as it may be.
+spec fn is_ready(day: Plan, batch: Batch, minute: Int) -> Bool {
+  proof = batch.dough.proof
+  minute >= now_of(day) and match batch.stage {
+    :unmixed => minute - max(batch.mix, now_of(day)) >= proof
+    :mixed(mix) => minute - mix >= proof
+    :cooled(mix, stay) =>
+      (stay.start - mix) * stay.slowdown + minute - stay.start >= proof * stay.slowdown
+    :loaded(_) | :done => false
   }
 }
 
-// Mixed on time, and in the cooler from `start` until its load, it would be properly proofed.
-spec fn would_proof(timing: Timing, start: Int, slowdown: Int) -> Bool {
-  Batch { dough, mix, .. } = timing.batch
-  proofing.is_within_tolerance(dough, start - mix, timing.load - start, slowdown)
-}
-
-// No stay that the `earlier` batches left room for would keep it until its load.
-spec fn cooler_cannot_help(day: Plan, earlier: [Timing], timing: Timing) -> Bool {
-  if day.cooler is some(cooler) {
-    every start in timing.batch.mix..timing.load {
-      if would_proof(timing, start, cooler.slowdown) {
-        any minute in start..timing.load { count_cooling(earlier, minute) >= cooler.places }
+// The batch is ready at `load`, and its bake has room. Any sooner bake would run into a minute
+// that's full, whichever decks and carts the others had.
+spec fn is_first_chance(day: Plan, earlier: [Timing], batch: Batch, load: Int) -> Bool {
+  dough = batch.dough
+  is_ready(day, batch, load)
+    and (every minute: Int {
+      if load <= minute < load + dough.bake { not is_full(day, earlier, dough.temperature, minute) }
+    })
+    and every sooner in now_of(day)..load {
+      if is_ready(day, batch, sooner) {
+        any minute in sooner..sooner + dough.bake {
+          is_full(day, earlier, dough.temperature, minute)
+        }
       }
     }
-  }
 }
 
-// It's only cooled if it can't wait, and then no longer than it needs. It's only pushed back if the
-// cooler can't help either, and then its proof ends just at its load.
+spec fn can_wait(timing: Timing, mix: Int) -> Bool {
+  timing.load <= mix + timing.batch.dough.proof + timing.batch.dough.tolerance
+}
+
+// Mixed at `mix`, it would overproof before its load, and no stay from now on that there's room for
+// would prevent that.
+spec fn cannot_be_kept(day: Plan, earlier: [Timing], timing: Timing, mix: Int) -> Bool {
+  not can_wait(timing, mix)
+    and if day.cooler is some(cooler) {
+      every start in max(mix, now_of(day))..timing.load {
+        if would_proof(timing, mix, start, cooler.slowdown) {
+          any minute in start..timing.load {
+            count_cooling(earlier, minute) >= open_places(day, earlier)
+          }
+        }
+      }
+    }
+}
+
+// It's mixed at `mix`. It's only cooled if it can't wait, and then no longer than it needs.
+spec fn is_kept(timing: Timing, mix: Int) -> Bool {
+  not timing.is_lost
+    and timing.mix == mix
+    and if timing.stay is some(stay) {
+      not can_wait(timing, mix) and every later in stay.start + 1..timing.load {
+        not would_proof(timing, mix, later, stay.slowdown)
+      }
+    }
+}
+
+spec fn is_just_in_time(timing: Timing) -> Bool {
+  timing.stay is none and timing.mix + timing.batch.dough.proof == timing.load
+}
+
+// A mix is only moved, and a batch is only lost, if nothing else gets it to its load.
 spec fn is_least_disturbed(day: Plan, earlier: [Timing], timing: Timing) -> Bool {
-  Batch { dough, mix, .. } = timing.batch
-  can_wait = timing.load <= deadline(timing.batch)
-  match timing.stay {
-    some(stay) => not can_wait
-      and timing.mix == mix
-      and every later in stay.start + 1..timing.load {
-        not would_proof(timing, later, stay.slowdown)
-      }
-    none => timing.mix == mix
-      or (not can_wait
-        and cooler_cannot_help(day, earlier, timing)
-        and timing.mix + dough.proof == timing.load)
+  asked = timing.batch.mix
+  match timing.batch.stage {
+    :unmixed if asked < now_of(day) => is_just_in_time(timing)
+    :unmixed => is_kept(timing, asked)
+      or (is_just_in_time(timing) and cannot_be_kept(day, earlier, timing, asked))
+    :mixed(mix) =>
+      is_kept(timing, mix) or (timing.is_lost and cannot_be_kept(day, earlier, timing, mix))
+    :cooled(mix, stay) => timing.is_lost != would_proof(timing, mix, stay.start, stay.slowdown)
+    :loaded(_) | :done => false
   }
+}
+
+// The batch makes the best of what's left by the `earlier` ones.
+spec fn is_best_choice(day: Plan, earlier: [Timing], timing: Timing) -> Bool {
+  timing.batch.stage is :loaded(_)
+    or (is_first_chance(day, earlier, timing.batch, timing.load)
+      and is_least_disturbed(day, earlier, timing))
+}
+
+// All that's claimed of the times, whichever order the batches chose in.
+spec fn is_sound(day: Plan, timings: [Timing]) -> Bool {
+  (every timing in timings { follows_record(day, timing) })
+    and (every timing in timings {
+      if is_to_load(timing) { is_well_timed(day, timing) }
+    })
+    and is_never_overbooked(day, timings)
+    and (every minute: Int { count_cooling(timings, minute) <= cooler_places(day) })
+    and every i, timing in timings { is_best_choice(day, timings[..i], timing) }
+}
+
+spec fn deadline(batch: Batch) -> Int { batch.mix + batch.dough.proof + batch.dough.tolerance }
+
+spec fn recorded_deadline(batch: Batch) -> Int? {
+  if batch.stage is :mixed(mix) | :cooled(mix, _) {
+    mix + batch.dough.proof + batch.dough.tolerance
+  } else {
+    none
+  }
+}
+
+// On the second try, `a` may choose before `b`.
+spec fn may_be_rescued_before(a: Batch, b: Batch) -> Bool {
+  match (recorded_deadline(a), recorded_deadline(b)) {
+    (some(first), some(second)) => first <= second
+    (some(_), none) => true
+    (none, some(_)) => false
+    (none, none) => deadline(a) <= deadline(b)
+  }
+}
+
+// It has each of the plan's batches once, apart from those that are done.
+spec fn is_what_is_left(day: Plan, batches: [Batch]) -> Bool {
+  is_permutation(batches, day.batches.filter(batch => batch.stage is not :done))
 }
 
 spec fn timing_of(booking: Booking) -> Timing {
   Timing { batch: booking.batch, mix: booking.mix, stay: booking.stay, load: booking.load }
 }
 
-// The bakery has what's booked, and the deck is set to the dough's temperature.
+// The bakery has this deck, it's set to the dough's temperature, and it's not out at the load.
+spec fn can_take(day: Plan, deck: Int, timing: Timing) -> Bool {
+  0 <= deck < day.decks.size
+    and day.decks[deck].temperature == timing.batch.dough.temperature
+    and not is_deck_out(day, deck, timing.load)
+}
+
+// A batch that's in the oven has what's recorded, and any other gets what it can use.
 spec fn fits_bakery(day: Plan, booking: Booking) -> Bool {
-  booking.deck < day.decks.size
-    and day.decks[booking.deck].temperature == booking.batch.dough.temperature
-    and booking.cart < day.carts
+  if booking.batch.stage is :loaded(load) {
+    booking.deck == load.deck and booking.cart == load.cart
+  } else {
+    can_take(day, booking.deck, timing_of(booking))
+      and booking.cart < day.carts
+      and not is_cart_out(day, booking.cart, booking.load)
+  }
 }
 
-// The two never have the same deck or the same cart at one time.
+spec fn bake_together(a: Timing, b: Timing) -> Bool {
+  is_to_load(a)
+    and is_to_load(b)
+    and a.load < b.load + b.batch.dough.bake
+    and b.load < a.load + a.batch.dough.bake
+}
+
+// The two are never sent to the same deck or the same cart at one time. `fits_bakery` keeps them
+// away from the batches that are in the oven already.
 spec fn never_meet(a: Booking, b: Booking) -> Bool {
-  bake_apart = a.load + a.batch.dough.bake <= b.load or b.load + b.batch.dough.bake <= a.load
-  bake_apart or (a.deck != b.deck and a.cart != b.cart)
+  not bake_together(timing_of(a), timing_of(b)) or (a.deck != b.deck and a.cart != b.cart)
 }
 
-// At its load, other batches have every suitable deck before its own, and every lower cart.
+// At its load, every suitable deck before its own and every lower cart is out, or has another
+// batch.
 spec fn has_first_free_pair(day: Plan, bookings: [Booking], booking: Booking) -> Bool {
-  (every index, deck in day.decks {
-    if index < booking.deck and deck.temperature == booking.batch.dough.temperature {
+  (every deck in 0..booking.deck {
+    if can_take(day, deck, timing_of(booking)) {
       any other in bookings {
-        other.deck == index and is_baking(timing_of(other), booking.load)
+        other.deck == deck and is_baking(timing_of(other), booking.load)
       }
     }
   })
     and every cart in 0..booking.cart {
-      any other in bookings {
-        other.cart == cart and is_baking(timing_of(other), booking.load)
+      if not is_cart_out(day, cart, booking.load) {
+        any other in bookings {
+          other.cart == cart and is_baking(timing_of(other), booking.load)
+        }
       }
+    }
+}
+
+spec fn is_well_equipped(day: Plan, bookings: [Booking]) -> Bool {
+  (every booking in bookings { fits_bakery(day, booking) })
+    and (every j in 0..bookings.size {
+      every i in 0..j { never_meet(bookings[i], bookings[j]) }
+    })
+    and every booking in bookings {
+      booking.batch.stage is :loaded(_) or has_first_free_pair(day, bookings, booking)
     }
 }
