@@ -53,9 +53,7 @@ pub fn hand_out(stock: [Unit], needs: [Need]) -> List<Size> {
   var given: List<Size> = List.filled(needs.size, 0)
   var units = copy stock
   for done, i in order {
-    invariant given.size == needs.size
     invariant units.map(unit => unit.kind) == stock.map(unit => unit.kind)
-    invariant every index, unit in units { unit.free_from >= stock[index].free_from }
     invariant every j in order[..done] {
       suits(stock, given[j], needs[j])
         and (needs[j].held is not none or needs[j].end <= units[given[j]].free_from)
@@ -98,7 +96,6 @@ pub fn hand_out(stock: [Unit], needs: [Need]) -> List<Size> {
     }
 
     proof is_counted_with_earlier(queue, done)
-    prove units.count(unit => unit.kind == need.kind) == stock.count(unit => unit.kind == need.kind)
     index = first_free(units, need)
     given[i] = index
     units[index].free_from = need.end

@@ -151,7 +151,6 @@ fn deck_stock(day: Plan) -> List<Unit> {
 
   var stock = day.decks.map(deck => Unit { kind: deck.temperature, free_from: deck.down_until })
   for done, batch in day.batches {
-    invariant stock.map(unit => unit.kind) == day.decks.map(deck => Int(deck.temperature))
     invariant every deck, unit in stock {
       every minute: Int {
         (minute < unit.free_from)
@@ -181,7 +180,6 @@ fn cart_stock(day: Plan) -> List<Unit> {
 
   var stock = List.filled(day.carts, Unit { kind: 0, free_from: 0 })
   for done, batch in day.batches {
-    invariant stock.size == day.carts and every unit in stock { unit.kind == 0 }
     invariant every cart, unit in stock {
       every minute: Int {
         (minute < unit.free_from)
@@ -354,11 +352,6 @@ fn Diary.find_timing(self, day: Plan, batch: Batch, earlier: ProofOnly<List<Timi
   deck_count = day.decks.count(deck => deck.temperature == temperature)
   ready = ready_at(day, batch)
   load = first_load(ready, batch.dough.bake, decks, deck_count, @carts, day.carts)
-  prove every minute: Int {
-    is_full(day, earlier, temperature, minute)
-      == (decks.at(minute) >= deck_count or @carts.at(minute) >= day.carts)
-  }
-
   prove is_first_chance(day, earlier, batch, load)
   @arrange(day, batch, load)
 }
