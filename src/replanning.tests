@@ -1,5 +1,5 @@
 // These tests replan days that are under way, with the real main on a simulated machine.
-import server/scenarios { CommandResult, run_command, start_command, wait, write_file }
+import server/scenarios { CommandResult, read_file, run_command, start_command, wait, write_file }
 import ./main
 import ./plain_schedule
 import ./plain_timeline
@@ -308,6 +308,17 @@ test "an unmixed batch gives way to save one that's mixed" with scenarios {
 test "there may be nothing left to bake" with scenarios {
   batches = each("", "batch a of baguette mix 04:00; done a")
   expect_timeline("{bakery}; now 05:00; {batches}", "Nothing left to bake.")
+}
+
+test "--out saves the losses too, and doesn't overwrite a plan with records" with scenarios {
+  with_tool(() => {
+    plan = "{bakery}\nbatch a of baguette mix 01:00\nmixed a at 01:00\nnow 05:00"
+    write_file("plan", plan)
+    expect run_command("plan --out posted") == CommandResult {}
+    expect read_file("posted")
+      == "05:00  a  lost: can't be loaded before it overproofs\n\nNothing left to bake: 1 lost.\n"
+    expect run_command("plan --out plan").exit_code == 2 and read_file("plan") == plan
+  })
 }
 
 test "--minute begins with the first step that's left" with scenarios {
