@@ -4,7 +4,7 @@ Takes a bakery's plan for the day, runs all of its batches side by side from mix
 writes a timeline to post. When a batch's proof ends, it claims an oven deck and a rack cart
 together. If it couldn't have both before it overproofed, it goes to the cooler, and if the cooler
 can't save it, its mix is pushed back. The batch whose tolerance would run out first gets the first
-choice.
+choice. If the day goes wrong, the plan can say what has happened, and it replans the rest.
 
 ## Running it
 
@@ -60,30 +60,68 @@ and four minutes in it proof as much as one outside. For a time after the next m
     ...
     5 batches done by 07:00: 1 cooled, 1 pushed back.
 
+## Replanning a day that's under way
+
+Add the time and what has happened to the plan, in any order, and run it again:
+
+    now 05:10
+    down top until 05:40
+    loaded baguette-1 at 05:00 on top with cart 1
+    mixed baguette-2 at 04:00
+    cooled baguette-2 at 05:05
+    mixed brioche-1 at 04:00
+    mixed country-1 at 04:30
+
+`done BATCH` is for a batch that was baked or thrown away. A batch's furthest step is the one that
+counts. `cooled` needs a `mixed` line, but `loaded` and `done` need no earlier one. The timeline then
+has only what's left to do:
+
+    05:10  baguette-2  lost: can't be loaded before it overproofs
+    05:10  baguette-3  mix baguette
+    05:15  brioche-1   load deck low (190°) with cart 2, proofed 75 min
+    05:25  baguette-1  unload deck top, release cart 1
+    ...
+    4 batches done by 07:20: 1 cooled, 0 pushed back, 1 lost.
+
+Dough that's mixed can wait or be cooled, but can't be pushed back, so it may be lost. If any is, the
+batches choose again with the mixed dough first, and that answer is used if it loses fewer. A loss
+still exits with 0. A record that can't be true is a mistake in the plan. NOTES.md has all the rules.
+
 ## What's proved, and what isn't
 
 **Proved,** for every schedule that it makes (the rules are in src/schedule_rules.stet):
-- Each batch is booked exactly once, and is mixed no earlier than the plan asks.
-- At its load, a batch's proof has run at least its minimum and at most that plus its tolerance,
-  counting the cooler's slower minutes.
-- Its deck is set to its temperature.
-- No deck or cart is booked for two batches at once, and the cooler is never overfull.
-- Batches choose in the order that their tolerances would run out. Each gets the first minute after
-  its proof from which those before it left a suitable deck and a cart to spare for its whole bake.
-- A batch is cooled only if that minute is past its tolerance, and for no longer than it needs.
-- A mix is pushed back only if that minute is past its tolerance, and those before it left no room
-  in the cooler for a stay that would save it. Its proof then ends just at its load.
+- Each batch that isn't done is either booked or lost, exactly once. Only a mixed or cooled batch
+  can be lost.
+- A batch keeps its recorded mix and stay, or its recorded load, deck and cart. No other mix, stay or
+  load is before `now`, and no other mix is earlier than the plan asks.
+- At each load that's called for, the proof has run at least its minimum and at most that plus its
+  tolerance, counting the recorded minutes and the cooler's slower ones.
+- That load's deck is set to its temperature and isn't down. Neither its deck nor its cart has
+  another batch during the bake, whether that one's load is recorded or called for.
+- The cooler is never overfull, counting the batches that are in it already and aren't lost.
+- Batches choose in the order that their tolerances would run out by the plan's mix times. Only if
+  it loses fewer, and then always, the mixed and cooled ones go first, by their recorded mixes.
+- Each gets the first minute, from `now` and after its proof, from which those before it left a
+  suitable deck and a cart to spare for its whole bake.
+- A batch is sent to the cooler only if that minute is past its tolerance, and for no longer than it
+  needs.
+- A mix that's still to come is pushed back, or a mixed batch is lost, only if that minute is past
+  its tolerance, and the cooler has no room left for a stay from `now` on that would save it. A
+  cooled batch is lost just when it would have overproofed by that minute.
+- If a mix is pushed back or overdue, its proof ends just at its load.
 - Decks and carts are handed out once the times are settled. There's always one of each for a load,
-  and it gets the first suitable deck and the lowest cart that no other batch has in that minute.
+  and it gets the first suitable deck that's up, and the lowest cart, that no other batch has in
+  that minute.
 
 Scheduling is also proved never to run forever. That it doesn't stop with an error instead, such as
 an overflow, is only tested. The proofs start from the plan as it was read.
 
 **Proved** of the batches' tasks:
 - On a day that runs to its end, each booking has one task, which reports each of its steps once,
-  in its own batch's name.
+  in its own batch's name, and none that the floor has recorded.
 - A task waits for the booked minute before each step up to its load, and for its dough's bake time
-  after the load before it lets go of its deck and cart.
+  after the load before it lets go of its deck and cart. If the load is a recorded one whose bake
+  has ended, it waits for `now`.
 - A task asks only for the deck, the cart and the temperature that it was booked with.
 - A claim takes both or neither, in that batch's name, and only after it has found the deck free and
   at that temperature, and the cart to be a cart and free. It's refused only if one of those isn't
@@ -99,11 +137,12 @@ These are about what one task asks and is told. That no other task gets in its w
   with that step's time and its batch's name. The journal between them loses and repeats no step.
 - A load names the booked deck, its temperature and the booked cart, and an unloading that deck and
   cart. So they name what the task took.
+- The losses have one line for each lost batch, with `now` and that batch's name.
 
-**Checked as it runs:** at every load, the proof is timed again from the minutes reported for the
-mix, the move to the cooler and the load. The program stops with an error rather than report a load
-outside its tolerance, or without its deck and cart. It's proved that no load gets past those
-checks. That a real schedule never trips them is only tested.
+**Checked as it runs:** at every load, the proof is timed again from the minutes recorded or
+reported for the mix, the move to the cooler and the load. The program stops with an error rather
+than report a load outside its tolerance, or without its deck and cart. It's proved that no load gets
+past those checks. That a real schedule never trips them is only tested.
 
 **Only tested:**
 - That the bakery's clock wakes each task at its minute, so that the tasks keep to the schedule and
@@ -111,9 +150,12 @@ checks. That a real schedule never trips them is only tested.
   Simulations run the tasks in many orders. They check at every step that no deck or cart has two
   batches and that no batch has one without the other, and that each load and unloading line names
   what the batch held.
+- That a floor that keeps to the morning's timeline is given the rest of it again. Generated days are
+  replanned after each of their steps.
 - That the plan's order breaks a tie between batches, and which of two batches that are loaded in
   one minute gets the first deck and cart.
 - That every step gets from the journal to the output, the order of the lines, how a time is
-  written, the wording of the other lines, and the summary. The whole output for generated plans is
-  compared with a plain version's.
-- Reading the plan, `--out` and `--minute`.
+  written, the wording of the other lines, and the summary. The whole output for generated plans,
+  with and without records, is compared with a plain version's.
+- Reading the plan, and refusing a record that can't be true, such as two batches on one deck.
+- `--out` and `--minute`.
