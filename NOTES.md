@@ -18,8 +18,8 @@
    lead asked.
 7. The cooler never has more batches than it holds.
 8. No recorded step is called for again, and nothing is called for before `now`.
-9. No batch is sent to a deck that's down, or to a deck, a cart or a place in the cooler that's still
-   in use.
+9. No batch is sent to a deck that's down, or to a deck, a cart or a place in the cooler that's
+   still in use.
 10. If the floor did just what the morning's timeline said, replanning gives the same remaining
     steps, times, decks and carts, apart from "don't mix yet" lines.
 
@@ -27,7 +27,8 @@
 - The cooler comes before a push-back, since it keeps the mix time that the lead asked for. A mix is
   pushed back only if the cooler can't keep the batch until its first chance to bake.
 - A batch takes its soonest load, and doesn't use up its tolerance to spare another.
-- A pushed-back batch keeps its turn, so on a full deck one extra batch pushes back each one after it.
+- A pushed-back batch keeps its turn, so on a full deck one extra batch pushes back each one after
+  it.
 - Two names are the same only if they're spelled with the same characters, so `Top` isn't `top`.
 - A deck keeps its temperature all day.
 - A batch keeps its cart for the whole bake, like its deck. A trip to the cooler needs no cart.
@@ -67,9 +68,9 @@ When the plan says what has happened:
   Until it has chosen, its place counts as taken. Its load says "from the cooler", even if it only
   went in at `now`.
 - A mixed batch proofs from the recorded time. It may wait, or be cooled from `now` or later.
-- An unmixed batch whose mix time is before `now` takes the first load that mixing from `now` allows,
-  and is mixed so that its proof ends just then. Unless that's at `now`, it has a "don't mix yet"
-  line at `now`.
+- An unmixed batch whose mix time is before `now` takes the first load that mixing from `now`
+  allows, and is mixed so that its proof ends just then. Unless that's at `now`, it has a "don't mix
+  yet" line at `now`.
 - A deck that's down takes no load before the given time. A batch that's in it finishes baking.
 - A mixed or cooled batch that can't get to its first chance within tolerance is lost. It holds
   nothing, and has one line at `now`. The exit is still 0.

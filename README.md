@@ -73,8 +73,8 @@ Add the time and what has happened to the plan, in any order, and run it again:
     mixed country-1 at 04:30
 
 `done BATCH` is for a batch that was baked or thrown away. A batch's furthest step is the one that
-counts. `cooled` needs a `mixed` line, but `loaded` and `done` need no earlier one. The timeline then
-has only what's left to do:
+counts. `cooled` needs a `mixed` line, but `loaded` and `done` need no earlier one. The timeline
+then has only what's left to do:
 
     05:10  baguette-2  lost: can't be loaded before it overproofs
     05:10  baguette-3  mix baguette
@@ -83,24 +83,25 @@ has only what's left to do:
     ...
     4 batches done by 07:20: 1 cooled, 0 pushed back, 1 lost.
 
-Dough that's mixed can wait or be cooled, but can't be pushed back, so it may be lost. If any is, the
-batches choose again with the mixed dough first, and that answer is used if it loses fewer. A loss
-still exits with 0. A record that can't be true is a mistake in the plan. NOTES.md has all the rules.
+Dough that's mixed can wait or be cooled, but can't be pushed back, so it may be lost. If any is,
+the batches choose again with the mixed dough first, and that answer is used if it loses fewer. A
+loss still exits with 0. A record that can't be true is a mistake in the plan. NOTES.md has all the
+rules.
 
 ## What's proved, and what isn't
 
 **Proved,** for every schedule that it makes (the rules are in src/schedule_rules.stet):
 - Each batch that isn't done is either booked or lost, exactly once. Only a mixed or cooled batch
   can be lost.
-- A batch keeps its recorded mix and stay, or its recorded load, deck and cart. No other mix, stay or
-  load is before `now`, and no other mix is earlier than the plan asks.
+- A batch keeps its recorded mix and stay, or its recorded load, deck and cart. No other mix, stay
+  or load is before `now`, and no other mix is earlier than the plan asks.
 - At each load that's called for, the proof has run at least its minimum and at most that plus its
   tolerance, counting the recorded minutes and the cooler's slower ones.
 - That load's deck is set to its temperature and isn't down. Neither its deck nor its cart has
   another batch during the bake, whether that one's load is recorded or called for.
 - The cooler is never overfull, counting the batches that are in it already and aren't lost.
-- Batches choose in the order that their tolerances would run out by the plan's mix times. Only if
-  it loses fewer, and then always, the mixed and cooled ones go first, by their recorded mixes.
+- Batches choose in the order that their tolerances would run out by the plan's mix times. The mixed
+  and cooled ones go first instead, by their recorded mixes, just when that loses fewer.
 - Each gets the first minute, from `now` and after its proof, from which those before it left a
   suitable deck and a cart to spare for its whole bake.
 - A batch is sent to the cooler only if that minute is past its tolerance, and for no longer than it
@@ -141,8 +142,8 @@ These are about what one task asks and is told. That no other task gets in its w
 
 **Checked as it runs:** at every load, the proof is timed again from the minutes recorded or
 reported for the mix, the move to the cooler and the load. The program stops with an error rather
-than report a load outside its tolerance, or without its deck and cart. It's proved that no load gets
-past those checks. That a real schedule never trips them is only tested.
+than report a load outside its tolerance, or without its deck and cart. It's proved that no load
+gets past those checks. That a real schedule never trips them is only tested.
 
 **Only tested:**
 - That the bakery's clock wakes each task at its minute, so that the tasks keep to the schedule and
@@ -150,8 +151,8 @@ past those checks. That a real schedule never trips them is only tested.
   Simulations run the tasks in many orders. They check at every step that no deck or cart has two
   batches and that no batch has one without the other, and that each load and unloading line names
   what the batch held.
-- That a floor that keeps to the morning's timeline is given the rest of it again. Generated days are
-  replanned after each of their steps.
+- That a floor that keeps to the morning's timeline is given the rest of it again. Generated days
+  are replanned after each of their steps.
 - That the plan's order breaks a tie between batches, and which of two batches that are loaded in
   one minute gets the first deck and cart.
 - That every step gets from the journal to the output, the order of the lines, how a time is
