@@ -1,11 +1,9 @@
 # Notes
 
 ## Open questions
-- **Where does `--minute` begin when the plan has `now`?** Taken as it always has: with the first
-  line, at once. So if `now` is 05:10 and the first step is at 05:15, the lead starts it at 05:15.
-  The alternative is to begin at `now`, and wait for the first step.
-- **Which line is at fault when a step is after `now`?** Taken as a clash between the two, so the
-  later is named first and the message gives the other. The alternative is always the step's.
+- **Who gets the slack when two batches want it, and the cooler has room for only one?** Taken to be
+  the one that chose first, as with decks and carts. It gets all that it can, and the other has
+  what's left, which may be none. The alternative is the one whose move comes first.
 
 ## Rules that must always hold
 1. A batch gets its deck and its cart together, or gets neither.
@@ -22,6 +20,10 @@
    still in use.
 10. If the floor did just what the morning's timeline said, replanning gives the same remaining
     steps, times, decks and carts, apart from "don't mix yet" lines.
+11. A plan with no slack, or with `slack 0`, has each move to the cooler at the last minute that
+    saves the batch.
+12. Slack changes no mix time, load time, deck or cart, and never changes which batches are cooled,
+    pushed back or lost.
 
 ## Other rules
 - The cooler comes before a push-back, since it keeps the mix time that the lead asked for. A mix is
@@ -40,9 +42,13 @@
   are free at its load. Batches that are loaded in one minute get them in the order that they chose.
 - A deck, a cart or a place in the cooler can go to the next batch in the minute that it's freed.
 - The cooler's places are all alike. It takes a batch if it has room in every minute of the stay.
-- A stay in the cooler is one stretch of whole minutes that ends at the load, and is as short as it
-  can be. If no such stay gives a proof within the tolerance, which can happen with a tolerance of
-  0, the mix is pushed back.
+- A stay in the cooler is one stretch of whole minutes that ends at the load. Before slack, it's as
+  short as it can be. If no such stay gives a proof within the tolerance, which can happen with a
+  tolerance of 0, the mix is pushed back.
+- Slack is given once every batch has chosen, so it only uses room that no batch needs. A move comes
+  sooner by as much of it as it can: not before the mix or `now`, not so soon that the batch would
+  be underproofed at its load, and not back through a minute in which the cooler is full. So a dough
+  with a tolerance of 0 gets none.
 - A mix is pushed back so far that the proof ends just as the batch is loaded.
 - Within a minute, the timeline lists losses, then unloading, loading, push-backs, mixing and
   cooling. Lines of one kind are in the order that their batches chose. A batch that's already in
@@ -60,7 +66,9 @@
   it can't read to find out. It replaces any other file whole or not at all.
 
 When the plan says what has happened:
-- Recorded steps stand, even if they were early or late, and a batch's furthest step counts.
+- Recorded steps stand, even if they were early or late, and a batch's furthest step counts. Slack
+  doesn't move a recorded `cooled`.
+- `--minute` begins its clock at `now`, and waits for the first step.
 - A done batch holds nothing and has no lines.
 - A loaded batch keeps its deck and cart until its bake ends, and is unloaded then, or at `now` if
   that's past.
