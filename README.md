@@ -14,8 +14,10 @@ choice. If the day goes wrong, the plan can say what has happened, and it replan
     out/sequencer examples/morning.plan --minute 50ms          # watch the day go by in 9 seconds
 
 `--minute` prints each step as it falls due, beginning with the first step at once. To follow a real
-day, start it with `--minute 1m` at the time of the timeline's first line. With `--out` as well, the
-whole timeline is saved first. A plan of `-` is read from standard input.
+day, start it with `--minute 1m` at the time of the timeline's first line. If the plan has a `now`,
+its clock begins there instead and waits for the first step, so start it as soon as the plan is
+typed. With `--out` as well, the whole timeline is saved first. A plan of `-` is read from standard
+input.
 
 It exits with 1 for a mistake in the plan, 2 for a wrong option or a plan that can't be read, and 3
 if the timeline can't be written.

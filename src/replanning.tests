@@ -321,15 +321,27 @@ test "--out saves the losses too, and doesn't overwrite a plan with records" wit
   })
 }
 
-test "--minute begins with the first step that's left" with scenarios {
+test "--minute begins at now, and waits for the first step that's left" with scenarios {
   with_tool(() => {
-    batches = "batch a of baguette mix 01:00\ndone a\nbatch b of baguette mix 05:10"
-    write_file("plan", "{bakery}\n{batches}\nnow 05:00")
+    batches = "batch a of baguette mix 01:00\ndone a\nbatch b of baguette mix 05:15"
+    write_file("plan", "{bakery}\n{batches}\nnow 05:10")
+    process = start_command("plan --minute 1s")
+    wait(4900ms)
+    expect process.stdout() == ""
+    wait(200ms)
+    expect process.stdout() == "05:15  b  mix baguette\n"
+    wait(84s)
+    expect process.exit_code() is none and process.wait_for_exit(1s) == 0
+  })
+}
+
+test "--minute calls out a step that's due just now at once" with scenarios {
+  with_tool(() => {
+    write_file("plan", "{bakery}\nbatch a of baguette mix 01:00\nnow 05:10")
     process = start_command("plan --minute 1m")
     wait(1s)
-    expect process.stdout() == "05:10  b  mix baguette\n"
-    wait(84m)
-    expect process.exit_code() is none and process.wait_for_exit(1m) == 0
+    expect process.stdout() == "05:10  a  mix baguette\n"
+    expect process.wait_for_exit(85m) == 0
   })
 }
 

@@ -33,12 +33,12 @@ pub fn run_day<E>(
   }
 
   bookings = booked.bookings
-  first_step = bookings.map(booking => first_step_of(booking, day.start())).min() else return
+  first_mix = bookings.map(booking => booking.batch.mix).min() else return
 
-  // The day runs from the timeline's first line, which may be a loss.
-  first_line = if booked.lost.is_empty() { first_step } else { day.start() }
-  real_time = pace.start(minute_length, first_line)
-  with ShiftClock = shift_clock.new(first_line, bookings.size), Journal = journal.new() {
+  // A day that hasn't begun runs from its first step, which is when the first mix is due.
+  first_minute = day.now else first_mix
+  real_time = pace.start(minute_length, first_minute)
+  with ShiftClock = shift_clock.new(first_minute, bookings.size), Journal = journal.new() {
     _ = tasks.all(
       () => shift_clock.run(next_minute => {
         announce(Journal.take_all())
@@ -56,15 +56,6 @@ pub fn run_day<E>(
       }),
     )
     announce(Journal.take_all())
-  }
-}
-
-fn first_step_of(booking: Booking, now: Int) -> Int {
-  match booking.batch.stage {
-    :unmixed => schedule.mix_due(booking.batch, now)
-    :mixed(_) => booking.stay?.start else booking.load
-    :cooled(_, _) => booking.load
-    :loaded(_) | :done => booking.unload(now)
   }
 }
 
