@@ -61,6 +61,21 @@ pub fn Occupancy.has_room(self, span: Span, places: Int) -> Bool {
   true
 }
 
+// Returns the first minute of the span from which there's room until its end, or else its end.
+pub fn Occupancy.room_since(self, span: Span, places: Int) -> Int {
+  require span.start <= span.end and places > 0
+
+  var start = span.end
+  while start > span.start {
+    // Even if all who came before `start` had always been here, it had room from this departure on.
+    full_until = @departures.get(count_up_to(@arrivals, start - 1) - places) else break
+    if full_until >= start { return start }
+    start = full_until
+  }
+
+  span.start
+}
+
 pub fn Occupancy.add(edit self, span: Span) {
   require span.start < span.end
   claim every minute: Int {

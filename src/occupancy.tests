@@ -43,3 +43,20 @@ test "the next room is where a count of each minute finds it" (
     for minute in start..start + length { counts.increment(minute) }
   }
 }
+
+test "room reaches back as far as a count of each minute says" (
+  requests: List<(Short, Short)>,
+  places: Few,
+) {
+  var occupancy = Occupancy(), counts = List.filled(48, 0)
+  for (wanted, length) in requests {
+    span = Span { start: wanted * 3, end: wanted * 3 + length }
+    var start = span.end
+    while start > span.start and counts[start - 1] < places { start -= 1 }
+    expect occupancy.room_since(span, places) == start
+    if start < span.end {
+      occupancy.add(Span { ..span, start })
+      for minute in start..span.end { counts[minute] += 1 }
+    }
+  }
+}

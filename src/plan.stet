@@ -20,8 +20,9 @@ pub data Dough {
 // It takes no load before `down_until`.
 pub data Deck { name: Text, temperature: Positive, down_until: Size = 0 }
 
-// It takes `slowdown` minutes in the cooler to proof as much as in one minute outside it.
-pub data Cooler { places: Positive, slowdown: Slowdown }
+// It takes `slowdown` minutes in the cooler to proof as much as in one minute outside it. A
+// move to it is called up to `slack` minutes before the last one that would save the batch.
+pub data Cooler { places: Positive, slowdown: Slowdown, slack: Whole = 0 }
 
 // A stay in the cooler, which lasts from `start` until the batch is loaded.
 pub data Stay { start: Int, slowdown: Slowdown }

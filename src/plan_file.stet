@@ -47,12 +47,9 @@ fn Draft.add(edit self, line: Int, text: Str) {
       refuse_repeat(@carts is not none, "the number of carts")
       @carts = number("the number of carts", count, 1)
     }
-    ["cooler", "holds", places, "slows", slowdown] => {
-      refuse_repeat(@cooler is not none, "the cooler")
-      @cooler = Cooler {
-        places: number("what the cooler holds", places, 1),
-        slowdown: number("how much the cooler slows", slowdown, 2),
-      }
+    ["cooler", "holds", places, "slows", slowdown] => @add_cooler(places, slowdown, "0")
+    ["cooler", "holds", places, "slows", slowdown, "slack", slack] => {
+      @add_cooler(places, slowdown, slack)
     }
     ["dough", name, "proof", proof, "tolerance", tolerance, "bake", bake, "at", temperature] => {
       refuse_repeat(@doughs.has(name), "dough {name}")
@@ -100,6 +97,15 @@ fn Draft.add(edit self, line: Int, text: Str) {
   }
 }
 
+fn Draft.add_cooler(edit self, places: Str, slowdown: Str, slack: Str) {
+  refuse_repeat(@cooler is not none, "the cooler")
+  @cooler = Cooler {
+    places: number("what the cooler holds", places, 1),
+    slowdown: number("how much the cooler slows", slowdown, 2),
+    slack: number("the slack", slack, 0),
+  }
+}
+
 // An editor may show one of these as a new line. In a comment, it would hide that line from us.
 fn looks_like_line_end(c: Char) -> Bool {
   c is '\r' | '\u{b}' | '\u{c}' | '\u{85}' | '\u{2028}' | '\u{2029}'
@@ -108,7 +114,7 @@ fn looks_like_line_end(c: Char) -> Bool {
 table form_of(keyword: Str) -> Str {
   "deck"   => "deck NAME at DEGREES"
   "carts"  => "carts COUNT"
-  "cooler" => "cooler holds BATCHES slows TIMES"
+  "cooler" => "cooler holds BATCHES slows TIMES [slack MINUTES]"
   "dough"  => "dough NAME proof MINUTES tolerance MINUTES bake MINUTES at DEGREES"
   "batch"  => "batch NAME of DOUGH mix HH:MM"
   "now"    => "now HH:MM"

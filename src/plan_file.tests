@@ -42,12 +42,24 @@ test "a number outside its range is refused" {
     == "4: the proof has to be a whole number from 1 to 1000000, but is {bad}"
 }
 
+test "the cooler's line may end with a whole number of minutes of slack" {
+  cooler = "cooler holds 3 slows 6"
+  expect parse("{bakery}\n{cooler} slack 5").cooler == Cooler { places: 3, slowdown: 6, slack: 5 }
+  expect complaint("{cooler} slack 2.5")
+    == "4: the slack has to be a whole number from 0 to 1000000, but is 2.5"
+  expect complaint("{cooler} slack 5\n{cooler}") == "5: the cooler is given twice"
+  ending = each("slack", "slack # 5", "slack 5 min", "slack 5 slack 5", "5")
+  expect complaint("{cooler} {ending}")
+    == "4: expected cooler holds BATCHES slows TIMES [slack MINUTES]"
+}
+
 // Each number that a plan has, with its least value and a `?` in its place.
 const numbers: List<(Int, Text)> = [
   (1, "carts ?"),
   (1, "carts 1\ndeck low at ?"),
   (1, "carts 1\ncooler holds ? slows 2"),
   (2, "carts 1\ncooler holds 1 slows ?"),
+  (0, "carts 1\ncooler holds 1 slows 2 slack ?"),
   (1, "carts 1\ndough bun proof ? tolerance 0 bake 1 at 1"),
   (0, "carts 1\ndough bun proof 1 tolerance ? bake 1 at 1"),
   (1, "carts 1\ndough bun proof 1 tolerance 0 bake ? at 1"),

@@ -41,3 +41,12 @@ pub fn shortest_stay(dough: Dough, wait: Int, slowdown: Slowdown) -> Int? {
   progress = Progress { warm: wait - stay, cooled: stay, slowdown }
   if progress.can_load(dough) { stay } else { none }
 }
+
+// Returns the most minutes in the cooler that let a batch reach its minimum proof `wait` minutes
+// after it's mixed.
+pub fn longest_stay(dough: Dough, wait: Int, slowdown: Slowdown) -> Int {
+  require wait >= dough.proof
+
+  spare = wait - dough.proof
+  min(spare + spare / (slowdown - 1), wait)
+}

@@ -29,3 +29,15 @@ test "the shortest stay is the one that trying every stay finds" {
     expect shortest_stay(dough, wait, slowdown) == fitting
   }
 }
+
+test "the longest stay is the one that trying every stay finds" {
+  dough = dough_of(each(1, 5), 0)
+  slowdown = each(2, 3, 4)
+  for wait in dough.proof..40 {
+    fitting = List
+      .filled_by(wait + 1, stay => stay)
+      .last_where(stay => { dough.proof * slowdown <= (wait - stay) * slowdown + stay })
+
+    expect longest_stay(dough, wait, slowdown) == fitting
+  }
+}

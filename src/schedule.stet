@@ -1,6 +1,6 @@
 // Decides when each batch is mixed and loaded, and on which deck and cart. Dough can't be unmixed,
 // so this has to look ahead at the whole day before the first batch is started.
-part schedule_rules
+part cooler_slack, schedule_rules
 
 import ./handout { Need, Unit }
 import ./occupancy { Occupancy, Span }
@@ -43,7 +43,7 @@ pub fn book_day(day: Plan) -> Schedule {
   }
 
   Schedule {
-    bookings: equip(day, saved),
+    bookings: give_slack(day, equip(day, saved)),
     lost: timings.filter(timing => timing.is_lost).map(timing => timing.batch),
   }
 }
