@@ -31,7 +31,7 @@ fn book_in_order(day: Plan, order: [Batch]) -> Schedule {
     }
   }
 
-  Schedule { bookings: hand_out(day, bookings), lost }
+  Schedule { bookings: hand_out(day, with_slack(day, bookings)), lost }
 }
 
 // The proof so far, in parts of which a minute in the cooler adds one.
@@ -80,6 +80,25 @@ fn choose(day: Plan, earlier: [Booking], later: [Batch], batch: Batch) -> Bookin
   }
 
   if batch.stage == :unmixed { just_in_time } else { none }
+}
+
+// Each move that's called for goes back a minute at a time, until that would break a rule.
+fn with_slack(day: Plan, chosen: [Booking]) -> List<Booking> {
+  cooler = day.cooler else return chosen
+  var bookings = copy chosen
+  for i, booking in chosen {
+    if booking.batch.stage is :cooled(_, _) { continue }
+    stay = booking.stay else continue
+    for start in reverse stay.start - cooler.slack..stay.start {
+      sooner = Booking { ..booking, stay: Stay { ..stay, start } }
+      taken = bookings.count(other => other.stay is some(own) and own.start <= start < other.load)
+      if start < booking.mix or start < (day.now else 0) { break }
+      if taken >= cooler.places or not is_proofed(day, sooner) { break }
+      bookings[i] = sooner
+    }
+  }
+
+  bookings
 }
 
 // The loads that are recorded, and whose bakes haven't ended by `minute`.

@@ -27,6 +27,7 @@ pub fn plan_text(day: Plan) -> Text {
 
   if day.cooler is some(cooler) {
     text.add("cooler holds {cooler.places} slows {cooler.slowdown}")
+    if cooler.slack > 0 { text.add(" slack {cooler.slack}") }
   }
 
   text

@@ -5,11 +5,12 @@ import ./plan { Batch, Cooler, Deck, Dough, Load, Plan, Stage, Stay }
 type Few = Int where 1 <= it <= 3
 type Brief = Int where 1 <= it <= 8
 type Tolerance = Int where 0 <= it <= 4
+type Slack = Int where 0 <= it <= 8
 type Orders = List<Order> where it.size <= 12
 
 data Order { mix: Brief, proof: Brief, tolerance: Tolerance, bake: Brief, is_hot: Bool }
 
-pub data Sample { hot_decks: Few, carts: Few, cooler: (Few, Few)?, orders: Orders }
+pub data Sample { hot_decks: Few, carts: Few, cooler: (Few, Few)?, slack: Slack, orders: Orders }
 
 pub fn Sample.to_plan(self) -> Plan {
   var decks: List<Deck> = [Deck { name: "mild", temperature: 180 }], batches = List<Batch>()
@@ -26,7 +27,7 @@ pub fn Sample.to_plan(self) -> Plan {
     batches.push(Batch { name: "batch{i}", dough, mix: order.mix })
   }
 
-  cooler = @cooler.map(((places, extra)) => Cooler { places, slowdown: 1 + extra })
+  cooler = @cooler.map(((places, extra)) => Cooler { places, slowdown: 1 + extra, slack: @slack })
   Plan { decks, carts: @carts, cooler, batches }
 }
 
