@@ -64,9 +64,15 @@ pub fn Occupancy.has_room(self, span: Span, places: Int) -> Bool {
 // Returns the first minute of the span from which there's room until its end, or else its end.
 pub fn Occupancy.room_since(self, span: Span, places: Int) -> Int {
   require span.start <= span.end and places > 0
+  claim span.start <= result <= span.end
+  claim every minute in result..span.end { @at(minute) < places }
+  claim result == span.start or @at(result - 1) >= places
 
   var start = span.end
   while start > span.start {
+    invariant start <= span.end
+    invariant every later in start..span.end { @at(later) < places }
+
     // Even if all who came before `start` had always been here, it had room from this departure on.
     full_until = @departures.get(count_up_to(@arrivals, start - 1) - places) else break
     if full_until >= start { return start }

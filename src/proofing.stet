@@ -46,6 +46,10 @@ pub fn shortest_stay(dough: Dough, wait: Int, slowdown: Slowdown) -> Int? {
 // after it's mixed.
 pub fn longest_stay(dough: Dough, wait: Int, slowdown: Slowdown) -> Int {
   require wait >= dough.proof
+  claim 0 <= result <= wait
+  claim every stay in 0..=wait {
+    (stay <= result) == ((wait - stay) * slowdown + stay >= dough.proof * slowdown)
+  }
 
   spare = wait - dough.proof
   min(spare + spare / (slowdown - 1), wait)

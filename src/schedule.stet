@@ -30,7 +30,9 @@ data Timing { batch: Batch, mix: Int, stay: Stay?, load: Int, is_lost: Bool = fa
 // just because another was given one particular deck or cart, when any would have done.
 pub fn book_day(day: Plan) -> Schedule {
   claim terminates
-  claim result.bookings.map(timing_of) == choose_times(day).filter(timing => not timing.is_lost)
+  spec settled = equip(day, choose_times(day).filter(timing => not timing.is_lost))
+  claim settled.map(timing_of) == choose_times(day).filter(timing => not timing.is_lost)
+  claim has_slack(day, settled, result.bookings) and is_safe(day, result.bookings)
   claim result.lost
     == choose_times(day).filter(timing => timing.is_lost).map(timing => timing.batch)
   claim is_well_equipped(day, result.bookings)
@@ -42,10 +44,18 @@ pub fn book_day(day: Plan) -> Schedule {
     count_baking_at(saved, temperature, minute) == count_baking_at(timings, temperature, minute)
   }
 
-  Schedule {
-    bookings: give_slack(day, equip(day, saved)),
-    lost: timings.filter(timing => timing.is_lost).map(timing => timing.batch),
+  equipped = equip(day, saved)
+  prove every minute: Int {
+    count_cooling(saved, minute) == count_cooling(timings, minute)
   }
+
+  prove every minute: Int {
+    count_stays(equipped, minute) == count_cooling(saved, minute)
+  }
+
+  bookings = give_slack(day, equipped)
+  proof slack_keeps_equipment(day, equipped, bookings)
+  Schedule { bookings, lost: timings.filter(timing => timing.is_lost).map(timing => timing.batch) }
 }
 
 // Gives each timing its deck and its cart.

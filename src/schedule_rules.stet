@@ -309,3 +309,64 @@ spec fn is_well_equipped(day: Plan, bookings: [Booking]) -> Bool {
       booking.batch.stage is :loaded(_) or has_first_free_pair(day, bookings, booking)
     }
 }
+
+spec fn is_staying(booking: Booking, minute: Int) -> Bool { is_cooling(timing_of(booking), minute) }
+
+spec fn count_stays(bookings: [Booking], minute: Int) -> Int {
+  bookings.count(booking => is_staying(booking, minute))
+}
+
+spec fn is_safely_timed(day: Plan, booking: Booking) -> Bool {
+  timing = timing_of(booking)
+  follows_record(day, timing) and if is_to_load(timing) { is_well_timed(day, timing) }
+}
+
+// What slack must never spoil: the records stand, no step is before now or before its mix, each
+// load is properly proofed, and the cooler is never overfull.
+spec fn is_safe(day: Plan, bookings: [Booking]) -> Bool {
+  (every booking in bookings { is_safely_timed(day, booking) })
+    and every minute: Int { count_stays(bookings, minute) <= cooler_places(day) }
+}
+
+spec fn slack_of(day: Plan) -> Int { day.cooler?.slack else 0 }
+
+// The minute of the batch's "move to the cooler" line, if it has one.
+spec fn called_move(booking: Booking) -> Int? {
+  if booking.batch.stage is :cooled(_, _) { none } else { booking.stay?.start }
+}
+
+// Nothing has changed, but that a move that's called for may be sooner by up to the slack.
+spec fn is_only_sooner(day: Plan, settled: Booking, eased: Booking) -> Bool {
+  match called_move(settled) {
+    none => eased == settled
+    some(latest) => eased == Booking { ..settled, stay: eased.stay }
+      and eased.stay is some(stay)
+      and latest - slack_of(day) <= stay.start <= latest
+  }
+}
+
+// A move at `start` would take more than the slack, be before the mix or now, or spoil the proof.
+spec fn is_ruled_out(day: Plan, settled: Booking, start: Int) -> Bool {
+  settled.stay is some(stay)
+    and (start < stay.start - slack_of(day)
+      or start < max(settled.mix, now_of(day))
+      or not would_proof(timing_of(settled), settled.mix, start, stay.slowdown))
+}
+
+// Its move couldn't be a minute sooner. The `earlier` batches have had their slack, and the `rest`,
+// of which it's the first, are as they were settled.
+spec fn has_all_it_can(day: Plan, earlier: [Booking], rest: [Booking], eased: Booking) -> Bool {
+  if called_move(eased) is some(start) {
+    rest.first() is some(settled)
+      and (is_ruled_out(day, settled, start - 1)
+        or count_stays(earlier, start - 1) + count_stays(rest, start - 1) >= cooler_places(day))
+  }
+}
+
+// In the order that they chose, each batch gets as much of the slack as it can have.
+spec fn has_slack(day: Plan, settled: [Booking], eased: [Booking]) -> Bool {
+  eased.size == settled.size and every i, booking in eased {
+    is_only_sooner(day, settled[i], booking)
+      and has_all_it_can(day, eased[..i], settled[i..], booking)
+  }
+}
