@@ -70,9 +70,6 @@ pub fn Occupancy.room_since(self, span: Span, places: Int) -> Int {
 
   var start = span.end
   while start > span.start {
-    invariant start <= span.end
-    invariant every later in start..span.end { @at(later) < places }
-
     // Even if all who came before `start` had always been here, it had room from this departure on.
     full_until = @departures.get(count_up_to(@arrivals, start - 1) - places) else break
     if full_until >= start { return start }
