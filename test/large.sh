@@ -13,9 +13,8 @@ awk 'BEGIN {
     printf "batch b%d of g%d mix %d:%02d+%d\n", i, i % 9, mix % 1440 / 60, mix % 60, mix / 1440
   }
 }' > plan
-"$PROGRAM" plan > timeline
 
-awk '
+rules='
   function broken(rule) { print rule ": " $0; is_broken = 1; exit 1 }
   FILENAME == "plan" {
     if ($1 == "deck") setting[$2] = $4
@@ -42,7 +41,19 @@ awk '
   }
   $3 == "done" { if (on_cart[cart[b]] == b) broken("the cart is still held"); done++ }
   END { if (!is_broken && done != 20000) broken("only " done " batches were done") }
-' plan timeline
+'
+"$PROGRAM" plan > timeline
+awk "$rules" plan timeline
 
 grep -q 'move to the cooler' timeline
 grep -q 'pushed back to' timeline
+
+# Slack keeps those rules, and changes only the times of the moves and the proofs that follow them.
+apart_from_slack() { sed 's/^[^ ]* *\(.* move to\)/\1/; s/\(from the cooler\),.*/\1/' "$1" | sort; }
+apart_from_slack timeline > expected
+for slack in 5 1000000; do
+  sed "s/^cooler .*/& slack $slack/" plan | "$PROGRAM" - > eased
+  awk "$rules" plan eased
+  apart_from_slack eased | diff expected -
+  if cmp -s timeline eased; then echo "slack $slack moved nothing"; exit 1; fi
+done

@@ -21,9 +21,8 @@ BEGIN {
     else if (i % 10 < 3) print "mixed b" i " at " at(now - i % 151)
   }
 }' > plan
-"$PROGRAM" plan > timeline
 
-awk '
+rules='
   function broken(rule) { print rule ": " $0; is_broken = 1; exit 1 }
   function minute(text) { split(text, part, /[:+]/); return part[3] * 1440 + part[1] * 60 + part[2] }
   FILENAME == "plan" {
@@ -68,6 +67,18 @@ awk '
   $3 == "lost:" { if (!(b in mixed)) broken("it is not mixed"); if (b in cooled) in_cooler-- }
   $3 == "lost:" || $3 == "done" { over[b] = 1; ended++ }
   END { if (!is_broken && ended != 20000) broken("only " ended " batches were done or lost") }
-' plan timeline
+'
+"$PROGRAM" plan > timeline
+awk "$rules" plan timeline
 
 for step in 'lost:' 'move to the cooler' 'pushed back to'; do grep -q "$step" timeline; done
+
+# Slack keeps those rules, and changes only the times of the moves and the proofs that follow them.
+apart_from_slack() { sed 's/^[^ ]* *\(.* move to\)/\1/; s/\(from the cooler\),.*/\1/' "$1" | sort; }
+apart_from_slack timeline > expected
+for slack in 5 1000000; do
+  sed "s/^cooler .*/& slack $slack/" plan | "$PROGRAM" - > eased
+  awk "$rules" plan eased
+  apart_from_slack eased | diff expected -
+  if cmp -s timeline eased; then echo "slack $slack moved nothing"; exit 1; fi
+done

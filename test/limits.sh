@@ -15,6 +15,9 @@ awk 'BEGIN {
 echo '100 batches done by 21:19+135674: 98 cooled, 0 pushed back.' > expected
 tail -n 1 timeline | diff expected -
 
+# The most slack leaves the summary as it was.
+sed 's/^cooler .*/& slack 1000000/' plan | "$PROGRAM" - | tail -n 1 | diff expected -
+
 # The slowest proof that a record can give: all of it is in the cooler, from the last minute.
 cat >> plan <<'END'
 now 23:59+65535
@@ -26,3 +29,4 @@ END
 "$PROGRAM" plan > timeline
 echo '100 batches done by 21:19+694510674: 96 cooled, 0 pushed back.' > expected
 tail -n 1 timeline | diff expected -
+sed 's/^cooler .*/& slack 1000000/' plan | "$PROGRAM" - | tail -n 1 | diff expected -
