@@ -62,6 +62,24 @@ and four minutes in it proof as much as one outside. For a time after the next m
     ...
     5 batches done by 07:00: 1 cooled, 1 pushed back.
 
+## Slack
+
+A move to the cooler is called at the last minute that saves the batch, so one that's a little late
+can lose it. To give the floor some room to be late, end the cooler's line with a slack, in whole
+minutes from 0 to 1,000,000:
+
+    cooler holds 1 slows 4 slack 5
+
+Each move then comes up to that much sooner. The batch stays until the same load, so it's a little
+less proofed. In the morning above, two lines change:
+
+    05:00  baguette-2  move to the cooler until 05:25
+    05:25  baguette-2  load deck top (240°) with cart 1 from the cooler, proofed 66 min
+
+A move gets less slack, or none, if more would put it before the batch's mix or before `now`, leave
+the batch underproofed, or overfill the cooler. Slack changes no mix, load, deck or cart, nor which
+batches are cooled, pushed back or lost, and a recorded `cooled` time stands.
+
 ## Replanning a day that's under way
 
 Add the time and what has happened to the plan, in any order, and run it again:
@@ -106,15 +124,19 @@ rules.
   and cooled ones go first instead, by their recorded mixes, just when that loses fewer.
 - Each gets the first minute, from `now` and after its proof, from which those before it left a
   suitable deck and a cart to spare for its whole bake.
-- A batch is sent to the cooler only if that minute is past its tolerance, and for no longer than it
-  needs.
+- A batch is sent to the cooler only if that minute is past its tolerance, and before slack, for no
+  longer than it needs.
 - A mix that's still to come is pushed back, or a mixed batch is lost, only if that minute is past
-  its tolerance, and the cooler has no room left for a stay from `now` on that would save it. A
-  cooled batch is lost just when it would have overproofed by that minute.
+  its tolerance, and the cooler has no room left, before slack, for a stay from `now` on that would
+  save it. A cooled batch is lost just when it would have overproofed by that minute.
 - If a mix is pushed back or overdue, its proof ends just at its load.
 - Decks and carts are handed out once the times are settled. There's always one of each for a load,
   and it gets the first suitable deck that's up, and the lowest cart, that no other batch has in
   that minute.
+- Slack is given last. It changes nothing but the time of a move that's called for, which comes
+  sooner by at most the slack, and so stays as it is with none. The move couldn't be another minute
+  sooner without being before the mix or `now`, underproofing the batch, overfilling the cooler or
+  taking more than the slack. Batches get their slack in the order that they chose.
 
 Scheduling is also proved never to run forever. That it doesn't stop with an error instead, such as
 an overflow, is only tested. The proofs start from the plan as it was read.
@@ -155,6 +177,8 @@ gets past those checks. That a real schedule never trips them is only tested.
   what the batch held.
 - That a floor that keeps to the morning's timeline is given the rest of it again. Generated days
   are replanned after each of their steps.
+- That a whole schedule is the same with slack as without, apart from the times of its moves.
+  Generated days are booked both ways and compared.
 - That the plan's order breaks a tie between batches, and which of two batches that are loaded in
   one minute gets the first deck and cart.
 - That every step gets from the journal to the output, the order of the lines, how a time is
