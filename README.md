@@ -111,8 +111,8 @@ rules.
 ## What's proved, and what isn't
 
 **Proved,** for every schedule that it makes (the rules are in src/schedule_rules.stet):
-- Each batch that isn't done is either booked or lost, exactly once. Only a mixed or cooled batch
-  can be lost.
+- Each batch that isn't done is either booked (given its times, deck and cart) or lost, exactly
+  once. Only a mixed or cooled batch can be lost.
 - A batch keeps its recorded mix and stay, or its recorded load, deck and cart. No other mix, stay
   or load is before `now`, and no other mix is earlier than the plan asks.
 - At each load that's called for, the proof has run at least its minimum and at most that plus its
@@ -120,28 +120,34 @@ rules.
 - That load's deck is set to its temperature and isn't down. Neither its deck nor its cart has
   another batch during the bake, whether that one's load is recorded or called for.
 - The cooler is never overfull, counting the batches that are in it already and aren't lost.
-- Batches choose in the order that their tolerances would run out by the plan's mix times. The mixed
-  and cooled ones go first instead, by their recorded mixes, just when that loses fewer.
-- Each gets the first minute, from `now` and after its proof, from which those before it left a
-  suitable deck and a cart to spare for its whole bake.
-- A batch is sent to the cooler only if that minute is past its tolerance, and before slack, for no
-  longer than it needs.
-- A mix that's still to come is pushed back, or a mixed batch is lost, only if that minute is past
-  its tolerance, and the cooler has no room left, before slack, for a stay from `now` on that would
-  save it. A cooled batch is lost just when it would have overproofed by that minute.
+- Batches choose in the order that their tolerances would run out, going by the plan's mix times. A
+  second order is used just when it loses fewer: the mixed and cooled batches first, by when their
+  tolerances would run out from their recorded mixes.
+- Unless it's lost, each is loaded at its first chance: the first minute, from `now` and after its
+  proof, when those that chose before it have left a suitable deck and a cart for its whole bake.
+- A batch is sent to the cooler only if its first chance is past its tolerance. Apart from slack, it
+  stays no longer than it needs.
+- A mix that isn't overdue is pushed back, or a mixed batch is lost, only if neither waiting nor a
+  stay in the cooler gets it to its first chance within tolerance. The stay has to begin from `now`
+  on, and needs a place that's free. A batch that's in the cooler already and has yet to choose
+  counts as keeping its place all day.
+- A cooled batch is lost just when it would have overproofed by its first chance.
 - If a mix is pushed back or overdue, its proof ends just at its load.
 - Decks and carts are handed out once the times are settled. There's always one of each for a load,
   and it gets the first suitable deck that's up, and the lowest cart, that no other batch has in
   that minute.
-- Slack is given last. It changes nothing but the time of a move that's called for, which comes
-  sooner by at most the slack, and so stays as it is with none. The move couldn't be another minute
-  sooner without being before the mix or `now`, underproofing the batch, overfilling the cooler or
-  taking more than the slack. Batches get their slack in the order that they chose.
+- Slack is given last, in the order that the batches chose. It only makes moves to the cooler
+  sooner, by at most the slack, and never a recorded one.
+- A move gets less than the whole slack only if one more minute would put it before the mix or
+  `now`, underproof the batch or overfill the cooler.
+
+None of this says that a lost batch couldn't have been saved. Another order, a later load, or a
+place in the cooler that's about to be freed might have done it. REVIEWS.md has examples.
 
 Scheduling is also proved never to run forever. That it doesn't stop with an error instead, such as
 an overflow, is only tested. The proofs start from the plan as it was read.
 
-**Proved** of the batches' tasks:
+**Proved** of the tasks, which take each booked batch through its steps:
 - On a day that runs to its end, each booking has one task, which reports each of its steps once,
   in its own batch's name, and none that the floor has recorded.
 - A task waits for the booked minute before each step up to its load, and for its dough's bake time
@@ -159,7 +165,8 @@ These are about what one task asks and is told. That no other task gets in its w
 
 **Proved** of the timeline:
 - It goes by the same plan and bookings as the tasks, and has a line for each step that it's given,
-  with that step's time and its batch's name. The journal between them loses and repeats no step.
+  with the time that the task reported and its batch's name. The journal, which keeps the reported
+  steps until they're printed, loses and repeats none.
 - A load names the booked deck, its temperature and the booked cart, and an unloading that deck and
   cart. So they name what the task took.
 - The losses have one line for each lost batch, with `now` and that batch's name.
@@ -170,19 +177,20 @@ than report a load outside its tolerance, or without its deck and cart. It's pro
 gets past those checks. That a real schedule never trips them is only tested.
 
 **Only tested:**
-- That the bakery's clock wakes each task at its minute, so that the tasks keep to the schedule and
-  the day ends, and that no other task gets in between finding a pair free and taking it.
-  Simulations run the tasks in many orders. They check at every step that no deck or cart has two
-  batches and that no batch has one without the other, and that each load and unloading line names
-  what the batch held.
+- That the printed times are the booked ones, and that the day ends. Both rely on the bakery's clock
+  to wake each task at its minute.
+- That no other task gets in between finding a pair free and taking it. Simulations run the tasks in
+  many orders. They check at every step that no deck or cart has two batches and that no batch has
+  one without the other, and that each load and unloading line names what the batch held.
 - That a floor that keeps to the morning's timeline is given the rest of it again. Generated days
-  are replanned after each of their steps.
+  are replanned after each of their steps. This isn't so for a timeline that was itself replanned:
+  keeping to it and replanning again can change it, and can even lose a batch that it saved.
 - That a whole schedule is the same with slack as without, apart from the times of its moves.
   Generated days are booked both ways and compared.
 - That the plan's order breaks a tie between batches, and which of two batches that are loaded in
   one minute gets the first deck and cart.
-- That every step gets from the journal to the output, the order of the lines, how a time is
-  written, the wording of the other lines, and the summary. The whole output for generated plans,
-  with and without records, is compared with a plain version's.
+- That every step and loss reaches the output, the order of the lines, how a time is written, the
+  rest of the wording (with the times after "pushed back to" and "until"), and the summary. The
+  whole output for generated plans, with and without records, is compared with a plain version's.
 - Reading the plan, and refusing a record that can't be true, such as two batches on one deck.
 - `--out` and `--minute`.
