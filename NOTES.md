@@ -24,6 +24,8 @@
     saves the batch.
 12. Slack changes no mix time, load time, deck or cart, and never changes which batches are cooled,
     pushed back or lost.
+13. No plan loses more batches than the better of the first two orders does, and if that loses none,
+    its timeline is the one that's given.
 
 ## Other rules
 - The cooler comes before a push-back, since it keeps the mix time that the lead asked for. A mix is
@@ -83,8 +85,11 @@ When the plan says what has happened:
 - A mixed or cooled batch that can't get to its first chance within tolerance is lost. It holds
   nothing, and has one line at `now`. The exit is still 0.
 - Batches choose in the usual order, by the plan's mix times. If that loses any, they choose again
-  with the mixed and cooled ones first, by recorded mix plus proof plus tolerance. The second answer
-  is kept only if it loses fewer.
+  with the mixed and cooled ones first, by recorded mix plus proof plus tolerance.
+- If that loses any too, up to ten more orders are tried. Each is like the second, but the mixed and
+  cooled batches with the latest recorded mix time choose among the unmixed ones, in the usual
+  order. Then those with the latest two times do, and so on. Loaded and done batches' times don't
+  count. Of all the tries, the earliest that loses fewest is kept.
 - The columns and the summary go by the lines shown. With no lines, the summary stands alone.
 - These are refused, naming the later line if two clash: a record without `now`, or given twice; an
   unknown batch, deck or cart; a step after `now` or before that batch's earlier step; `cooled`

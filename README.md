@@ -104,9 +104,12 @@ then has only what's left to do:
     4 batches done by 07:20: 1 cooled, 0 pushed back, 1 lost.
 
 Dough that's mixed can wait or be cooled, but can't be pushed back, so it may be lost. If any is,
-the batches choose again with the mixed dough first, and that answer is used if it loses fewer. A
-loss still exits with 0. A record that can't be true is a mistake in the plan. NOTES.md has all the
-rules.
+the batches choose again with the mixed dough first, and then in up to ten more orders, in which the
+dough that was mixed last goes back to its usual turn. The earliest try that loses fewest is kept.
+Not every order is tried, so another order might still save a batch that's reported lost.
+
+A loss still exits with 0. A record that can't be true is a mistake in the plan. NOTES.md has all
+the rules.
 
 ## What's proved, and what isn't
 
@@ -120,9 +123,10 @@ rules.
 - That load's deck is set to its temperature and isn't down. Neither its deck nor its cart has
   another batch during the bake, whether that one's load is recorded or called for.
 - The cooler is never overfull, counting the batches that are in it already and aren't lost.
-- Batches choose in the order that their tolerances would run out, going by the plan's mix times. A
-  second order is used just when it loses fewer: the mixed and cooled batches first, by when their
-  tolerances would run out from their recorded mixes.
+- On the first try, batches choose in the order that their tolerances would run out, going by the
+  plan's mix times. The second has the mixed and cooled batches first, by when their tolerances
+  would run out from their recorded mixes. Each of up to ten more leaves the batches of one more mix
+  time, latest first, among the unmixed ones. The earliest try that loses fewest is kept.
 - Unless it's lost, each is loaded at its first chance: the first minute, from `now` and after its
   proof, when those that chose before it have left a suitable deck and a cart for its whole bake.
 - A batch is sent to the cooler only if its first chance is past its tolerance. Apart from slack, it
@@ -183,8 +187,11 @@ gets past those checks. That a real schedule never trips them is only tested.
   many orders. They check at every step that no deck or cart has two batches and that no batch has
   one without the other, and that each load and unloading line names what the batch held.
 - That a floor that keeps to the morning's timeline is given the rest of it again. Generated days
-  are replanned after each of their steps. This isn't so for a timeline that was itself replanned:
-  keeping to it and replanning again can change it, and can even lose a batch that it saved.
+  are replanned after each of their steps.
+- That a floor that keeps to a replanned timeline is told of no more losses when it replans again,
+  though the times may change. Generated days are followed up to their first move to the cooler. The
+  order that saved a batch may still not be found again once a batch is in the cooler, after more
+  than ten mixes, or after a mix in the same minute as one that was already recorded.
 - That a whole schedule is the same with slack as without, apart from the times of its moves.
   Generated days are booked both ways and compared.
 - That the plan's order breaks a tie between batches, and which of two batches that are loaded in

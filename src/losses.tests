@@ -1,5 +1,6 @@
 // These tests look for good dough that's reported lost, whatever the rules for choosing say.
 import random
+import ./plain_schedule
 import ./plan { Batch, Cooler, Deck, Dough, Load, Plan, Stage }
 import ./schedule { Booking }
 
@@ -55,5 +56,13 @@ test "a floor that keeps to a replanned timeline is told of no more losses" (see
 
       expect schedule.book_day(Plan { ..day, batches, now }).lost.size <= posted.lost.size
     }
+  }
+}
+
+test "a rush is booked as trying every minute in every order books it" (seed: u32) {
+  var rng = random.new(seed)
+  for _ in 0..days_per_seed / 10 {
+    day = draw_rush(edit rng)
+    expect schedule.book_day(day) == plain_schedule.book(day)
   }
 }

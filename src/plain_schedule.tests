@@ -10,9 +10,17 @@ pub fn book(day: Plan) -> Schedule {
   mixed = day.batches
     .filter(batch => recorded_mix(batch) is not none)
     .sorted_by(batch => (recorded_mix(batch) else 0) + batch.dough.proof + batch.dough.tolerance)
-  first = book_in_order(day, usual)
-  second = book_in_order(day, mixed + usual.filter(batch => recorded_mix(batch) is none))
-  if second.lost.size < first.lost.size { second } else { first }
+  var best = book_in_order(day, usual), ahead = copy mixed
+
+  // This is the second order and ten more. Each leaves out the latest mix that was still ahead.
+  for _ in 0..11 {
+    next = book_in_order(day, ahead + usual.filter(batch => not ahead.has(batch)))
+    if next.lost.size < best.lost.size { best = next }
+    latest = ahead.filter_map(recorded_mix).max() else break
+    ahead.retain(batch => recorded_mix(batch) != latest)
+  }
+
+  best
 }
 
 fn recorded_mix(batch: Batch) -> Int? {

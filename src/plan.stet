@@ -38,6 +38,11 @@ pub data Batch { name: Text, dough: Dough, mix: Size, stage: Stage = :unmixed }
 
 pub fn Batch.is_in_cooler(self) -> Bool { @stage is :cooled(_, _) }
 
+// The recorded mix of a batch that's yet to be loaded.
+pub fn Batch.proofing_since(self) -> Size? {
+  if @stage is :mixed(mix) | :cooled(mix, _) { mix } else { none }
+}
+
 pub fn Batch.recorded_load(self) -> Load? {
   if @stage is :loaded(load) { load } else { none }
 }

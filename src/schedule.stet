@@ -7,6 +7,9 @@ import ./occupancy { Occupancy, Span }
 import ./plan { Batch, Cooler, Dough, Plan, Stay }
 import ./proofing { Progress }
 
+// How many orders may be tried after the second.
+const max_extra_tries = 10
+
 // `deck` is an index into the plan's decks, and `cart` counts from 0. For a batch that's already in
 // the oven, `mix` and `stay` no longer matter, and are just the plan's mix time and none.
 pub data Booking { batch: Batch, mix: Int, stay: Stay?, load: Int, deck: Size, cart: Size }
@@ -207,25 +210,52 @@ fn need_of(timing: Timing, kind: Int, held: Size?) -> Need {
   Need { kind, start: timing.load, end: timing.load + timing.batch.dough.bake, held }
 }
 
-// The batch whose tolerance would run out first gets the first choice. If that loses any, the dough
-// that's already mixed gets another try, ahead of the rest.
+// The batch whose tolerance would run out first gets the first choice. If that loses any, the
+// batches try other orders, and the earliest try that loses fewest is kept.
 fn choose_times(day: Plan) -> List<Timing> {
   claim is_what_is_left(day, result.map(timing => timing.batch))
   claim is_sound(day, result)
 
-  spec first_try = take_turns(day, usual_order(day))
-  spec second_try = take_turns(day, rescue_order(day))
-  claim result
-    == if second_try.count(timing => timing.is_lost) < first_try.count(timing => timing.is_lost) {
-      second_try
-    } else {
-      first_try
+  spec tries = 2 + latest_mixes(day).size
+  claim any kept in 0..tries {
+    result == try_order(day, kept) and every other in 0..tries {
+      losses(result) + Int(other < kept) <= losses(try_order(day, other))
+    }
+  }
+
+  var best = try_order(day, 0)
+  spec var chosen = 0
+  for number in 1..2 + latest_mixes(day).size {
+    invariant 0 <= chosen < number and best == try_order(day, chosen)
+    invariant every other in 0..number {
+      losses(best) + Int(other < chosen) <= losses(try_order(day, other))
     }
 
-  usual = take_turns(day, usual_order(day))
-  if count_lost(usual) == 0 { return usual }
-  rescue = take_turns(day, rescue_order(day))
-  if count_lost(rescue) < count_lost(usual) { rescue } else { usual }
+    if count_lost(best) == 0 { break }
+    timings = try_order(day, number)
+    if count_lost(timings) < count_lost(best) {
+      best = timings
+      spec chosen = number
+    }
+  }
+
+  best
+}
+
+// Try 0 is in the usual order, and try 1 has all the mixed dough first. Each later try sends the
+// batches of one more mix time back among the unmixed ones, where they were before it was recorded.
+fn try_order(day: Plan, number: Size) -> List<Timing> {
+  if number == 0 { return take_turns(day, usual_order(day)) }
+  take_turns(day, rescue_order(day, latest_mixes(day).first_items(number - 1)))
+}
+
+// The times at which the mixed and cooled batches were mixed, latest first, and ten at most.
+fn latest_mixes(day: Plan) -> List<Size> {
+  claim are_latest_mixes(day, result)
+
+  var mixes = day.batches.filter_map(batch => batch.proofing_since()).sorted()
+  mixes.dedup()
+  mixes.last_items(max_extra_tries).reversed()
 }
 
 fn usual_order(day: Plan) -> List<Batch> {
@@ -237,21 +267,25 @@ fn usual_order(day: Plan) -> List<Batch> {
   day.batches.filter(batch => batch.stage is not :done).sorted_by(last_load)
 }
 
-fn rescue_order(day: Plan) -> List<Batch> {
+// The mixed and cooled batches come first, apart from those that were mixed at one of `recent`.
+fn rescue_order(day: Plan, recent: [Size]) -> List<Batch> {
   claim is_what_is_left(day, result)
   claim every j in 0..result.size {
-    every i in 0..j { may_be_rescued_before(result[i], result[j]) }
+    every i in 0..j { may_be_rescued_before(result[i], result[j], recent) }
   }
 
-  day.batches.filter(batch => batch.stage is not :done).sorted_by(rescue_rank)
+  day.batches
+    .filter(batch => batch.stage is not :done)
+    .sorted_by(batch => rescue_rank(batch, recent))
 }
 
 fn count_lost(timings: [Timing]) -> Int { timings.count(timing => timing.is_lost) }
 
-fn rescue_rank(batch: Batch) -> (Int, Int) {
-  match batch.stage {
-    :mixed(mix) | :cooled(mix, _) => (0, mix + batch.dough.proof + batch.dough.tolerance)
-    :unmixed | :loaded(_) | :done => (1, last_load(batch))
+fn rescue_rank(batch: Batch, recent: [Size]) -> (Int, Int) {
+  if batch.proofing_since() is some(mix) and not recent.has(mix) {
+    (0, mix + batch.dough.proof + batch.dough.tolerance)
+  } else {
+    (1, last_load(batch))
   }
 }
 

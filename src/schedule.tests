@@ -170,6 +170,33 @@ test "on the second try, the plan's order breaks a tie between mixed batches" {
     ]
 }
 
+// a is only saved if c chooses among the unmixed batches. Each pie has a deck of its own, and was
+// mixed at one of these minutes past five, which are all later than c's mix.
+fn losses_with_later_mixes(minutes: [Int], extra: Str = "") -> Int {
+  var lines = """
+    deck top at 240; carts 99; cooler holds 1 slows 4; now 5:30; {extra}
+    dough baguette proof 60 tolerance 10 bake 25 at 240
+    dough country proof 90 tolerance 20 bake 45 at 240
+    dough brioche proof 75 tolerance 15 bake 30 at 240
+    batch a of country mix 4:55; batch b of brioche mix 4:50; batch c of baguette mix 5:15
+    mixed a at 4:55; mixed b at 4:55; mixed c at 5:15
+    """
+  for i, minute in minutes {
+    lines.add("; deck d{i} at 180; batch p{i} of pie mix 5:00; mixed p{i} at 5:{minute}")
+  }
+
+  summary(lines).count(line => line.ends_with(" lost"))
+}
+
+test "ten more orders are tried, one for each mix time of the dough that's still proofing" {
+  nine = List.filled_by(9, i => 16 + i)
+  expect losses_with_later_mixes(nine) == 0
+  expect losses_with_later_mixes(nine + [25]) == 1
+  expect losses_with_later_mixes(nine + nine) == 0
+  gone = each("done p9", "loaded p9 at 5:30 on d9 with cart 1")
+  expect losses_with_later_mixes(nine + [25], gone) == 0
+}
+
 const three_ryes = "batch a of rye mix 4:00; batch b of rye mix 4:00; batch c of rye mix 4:00"
 
 test "the cooler is used before a mix is pushed back, as far as it has room" {

@@ -223,17 +223,41 @@ spec fn is_sound(day: Plan, timings: [Timing]) -> Bool {
 
 spec fn deadline(batch: Batch) -> Int { batch.mix + batch.dough.proof + batch.dough.tolerance }
 
-spec fn recorded_deadline(batch: Batch) -> Int? {
-  if batch.stage is :mixed(mix) | :cooled(mix, _) {
+spec fn losses(timings: [Timing]) -> Int { timings.count(timing => timing.is_lost) }
+
+spec fn recorded_mix(batch: Batch) -> Size? {
+  if batch.stage is :mixed(mix) | :cooled(mix, _) { mix } else { none }
+}
+
+// They're the ten latest of the mixed and cooled batches' different mix times, or all if there are
+// fewer, with the latest first.
+spec fn are_latest_mixes(day: Plan, mixes: [Size]) -> Bool {
+  mixes.size <= 10
+    and (every j in 0..mixes.size {
+      every i in 0..j { mixes[i] > mixes[j] }
+    })
+    and (every mix in mixes {
+      any batch in day.batches { recorded_mix(batch) == mix }
+    })
+    and every batch in day.batches {
+      if recorded_mix(batch) is some(mix) {
+        mixes.has(mix) or (mixes.size == 10 and mix < mixes[9])
+      }
+    }
+}
+
+// A batch that was mixed at one of `recent` has none, like one that's unmixed.
+spec fn recorded_deadline(batch: Batch, recent: [Size]) -> Int? {
+  if recorded_mix(batch) is some(mix) and not recent.has(mix) {
     mix + batch.dough.proof + batch.dough.tolerance
   } else {
     none
   }
 }
 
-// On the second try, `a` may choose before `b`.
-spec fn may_be_rescued_before(a: Batch, b: Batch) -> Bool {
-  match (recorded_deadline(a), recorded_deadline(b)) {
+// On a try after the first, `a` may choose before `b`.
+spec fn may_be_rescued_before(a: Batch, b: Batch, recent: [Size]) -> Bool {
+  match (recorded_deadline(a, recent), recorded_deadline(b, recent)) {
     (some(first), some(second)) => first <= second
     (some(_), none) => true
     (none, some(_)) => false
