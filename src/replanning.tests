@@ -365,6 +365,68 @@ test "the batches of the two latest mixes give way to save them all" with scenar
   )
 }
 
+test "a batch isn't lost beside a cooler that's about to be empty" with scenarios {
+  expect_timeline(
+    """
+      {bakery}
+      batch a of baguette mix 04:00; batch b of brioche mix 03:45
+      now 05:03; down top until 05:20; mixed a at 04:00; mixed b at 03:45; cooled b at 05:00
+      """,
+    """
+      05:03  b  load deck low (190°) with cart 1 from the cooler, proofed 75 min
+      05:06  a  move to the cooler until 05:20
+      05:20  a  load deck top (240°) with cart 2 from the cooler, proofed 69 min
+      05:33  b  unload deck low, release cart 1
+      05:33  b  done
+      05:45  a  unload deck top, release cart 2
+      05:45  a  done
+
+      2 batches done by 05:45: 1 cooled, 0 pushed back.
+      """,
+  )
+}
+
+test "nor when it chooses before the batch in the cooler in every order" with scenarios {
+  expect_timeline(
+    """
+      {bakery}
+      dough roll proof 55 tolerance 20 bake 30 at 190
+      batch a of baguette mix 04:00; batch b of roll mix 04:05
+      now 05:03; down top until 05:20; mixed a at 04:00; mixed b at 04:05; cooled b at 05:00
+      """,
+    """
+      05:03  b  load deck low (190°) with cart 1 from the cooler, proofed 55 min
+      05:06  a  move to the cooler until 05:20
+      05:20  a  load deck top (240°) with cart 2 from the cooler, proofed 69 min
+      05:33  b  unload deck low, release cart 1
+      05:33  b  done
+      05:45  a  unload deck top, release cart 2
+      05:45  a  done
+
+      2 batches done by 05:45: 1 cooled, 0 pushed back.
+      """,
+  )
+}
+
+test "dough with no tolerance takes the next load that a stay gets it to exactly" with scenarios {
+  expect_timeline(
+    """
+      deck top at 240; carts 1; cooler holds 1 slows 4
+      dough baguette proof 60 tolerance 0 bake 25 at 240
+      batch a of baguette mix 04:00
+      now 04:30; mixed a at 04:00; down top until {each("05:01", "05:02", "05:03")}
+      """,
+    """
+      04:59  a  move to the cooler until 05:03
+      05:03  a  load deck top (240°) with cart 1 from the cooler, proofed 60 min
+      05:28  a  unload deck top, release cart 1
+      05:28  a  done
+
+      1 batch done by 05:28: 1 cooled, 0 pushed back.
+      """,
+  )
+}
+
 test "there may be nothing left to bake" with scenarios {
   batches = each("", "batch a of baguette mix 04:00; done a")
   expect_timeline("{bakery}; now 05:00; {batches}", "Nothing left to bake.")
