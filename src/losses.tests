@@ -2,6 +2,7 @@
 import random
 import ./plain_schedule
 import ./plan { Batch, Cooler, Deck, Dough, Load, Plan, Stage }
+import ./sample_plans { Underway }
 import ./schedule { Booking }
 
 // Losses that could be avoided are rare, so each test draws many days from its seed.
@@ -64,5 +65,54 @@ test "a rush is booked as trying every minute in every order books it" (seed: u3
   for _ in 0..days_per_seed / 10 {
     day = draw_rush(edit rng)
     expect schedule.book_day(day) == plain_schedule.book(day)
+  }
+}
+
+// Whether the `bookings` leave a suitable deck and a cart in this minute.
+fn has_pair(day: Plan, bookings: [Booking], dough: Dough, minute: Int) -> Bool {
+  baking = bookings.filter(other => other.load <= minute < other.load + other.batch.dough.bake)
+  free_decks = List.filled_by(day.decks.size, deck => deck).count(deck => {
+    day.decks[deck].temperature == dough.temperature
+      and day.decks[deck].down_until <= minute
+      and not baking.any(other => other.deck == deck)
+  })
+
+  free_decks > 0 and baking.size < day.carts
+}
+
+fn has_place(day: Plan, bookings: [Booking], minute: Int) -> Bool {
+  bookings.count(other => other.stay is some(stay) and stay.start <= minute < other.load)
+    < (day.cooler?.places else 0)
+}
+
+// Tries every load until the batch would have overproofed even in the cooler, with every move.
+fn could_save(day: Plan, bookings: [Booking], batch: Batch) -> Bool {
+  (:mixed(mix) | :cooled(mix, _)) = batch.stage else panic("only mixed dough is lost")
+  dough = batch.dough
+  slowdown = day.cooler?.slowdown else 1
+  least = dough.proof * slowdown
+  most = (dough.proof + dough.tolerance) * slowdown
+  for load in day.start()..=mix + most {
+    bake = List.filled_by(dough.bake, i => load + i)
+    if not bake.all(minute => has_pair(day, bookings, dough, minute)) { continue }
+    if batch.stage is :cooled(_, stay) {
+      if least <= (stay.start - mix) * slowdown + load - stay.start <= most { return true }
+      continue
+    }
+
+    for move in reverse day.start()..load + 1 {
+      if move < load and not has_place(day, bookings, move) { break }
+      if least <= (move - mix) * slowdown + load - move <= most { return true }
+    }
+  }
+
+  false
+}
+
+test "no batch is lost that what the others leave free could save" (drawn: Underway) {
+  for extra in 0..10 {
+    day = Underway { ..drawn, seed: drawn.seed +% u32(extra) }.to_plan()
+    booked = schedule.book_day(day)
+    for batch in booked.lost { expect not could_save(day, booked.bookings, batch) }
   }
 }

@@ -40,6 +40,9 @@ pub fn book_day(day: Plan) -> Schedule {
     == choose_times(day).filter(timing => timing.is_lost).map(timing => timing.batch)
   claim is_well_equipped(day, result.bookings)
 
+  // No good dough is thrown away, even counting the room in the cooler that slack goes on to take.
+  claim every batch in result.lost { is_beyond_saving(day, settled.map(timing_of), batch) }
+
   timings = choose_times(day)
   saved = timings.filter(timing => not timing.is_lost)
   prove every minute: Int { count_baking(saved, minute) == count_baking(timings, minute) }

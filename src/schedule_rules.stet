@@ -221,6 +221,28 @@ spec fn is_sound(day: Plan, timings: [Timing]) -> Bool {
     and every i, timing in timings { is_best_choice(day, timings[..i], timing) }
 }
 
+// These times get the batch to its load properly proofed, with only the decks, carts and room in
+// the cooler that the `others` have left. A batch that's in the cooler already needs no more room.
+spec fn fits_among(day: Plan, others: [Timing], timing: Timing) -> Bool {
+  is_to_load(timing)
+    and follows_record(day, timing)
+    and is_well_timed(day, timing)
+    and (every minute: Int {
+      if is_baking(timing, minute) {
+        not is_full(day, others, timing.batch.dough.temperature, minute)
+      }
+    })
+    and every minute: Int {
+      if is_cooling(timing, minute) and timing.batch.stage is not :cooled(_, _) {
+        count_cooling(others, minute) < cooler_places(day)
+      }
+    }
+}
+
+spec fn is_beyond_saving(day: Plan, others: [Timing], batch: Batch) -> Bool {
+  every timing: Timing { if timing.batch == batch { not fits_among(day, others, timing) } }
+}
+
 spec fn deadline(batch: Batch) -> Int { batch.mix + batch.dough.proof + batch.dough.tolerance }
 
 spec fn losses(timings: [Timing]) -> Int { timings.count(timing => timing.is_lost) }
