@@ -1,9 +1,7 @@
 # Notes
 
 ## Open questions
-- **Who gets the slack when two batches want it, and the cooler has room for only one?** Taken to be
-  the one that chose first, as with decks and carts. It gets all that it can, and the other has
-  what's left, which may be none. The alternative is the one whose move comes first.
+None.
 
 ## Rules that must always hold
 1. A batch gets its deck and its cart together, or gets neither.
@@ -26,6 +24,8 @@
     pushed back or lost.
 13. No plan loses more batches than the better of the first two orders does, and if that loses none,
     its timeline is the one that's given.
+14. No batch is reported lost if the decks, carts and cooler room that the others leave free could
+    get it to a load within tolerance.
 
 ## Other rules
 - The cooler comes before a push-back, since it keeps the mix time that the lead asked for. A mix is
@@ -46,11 +46,13 @@
 - The cooler's places are all alike. It takes a batch if it has room in every minute of the stay.
 - A stay in the cooler is one stretch of whole minutes that ends at the load. Before slack, it's as
   short as it can be. If no such stay gives a proof within the tolerance, which can happen with a
-  tolerance of 0, the mix is pushed back.
+  tolerance of 0, an unmixed batch is pushed back.
 - Slack is given once every batch has chosen, so it only uses room that no batch needs. A move comes
   sooner by as much of it as it can: not before the mix or `now`, not so soon that the batch would
   be underproofed at its load, and not back through a minute in which the cooler is full. So a dough
   with a tolerance of 0 gets none.
+- If two batches want the same room as slack, the one that chose first gets all that it can, and the
+  other has what's left.
 - A mix is pushed back so far that the proof ends just as the batch is loaded.
 - Within a minute, the timeline lists losses, then unloading, loading, push-backs, mixing and
   cooling. Lines of one kind are in the order that their batches chose. A batch that's already in
@@ -82,14 +84,19 @@ When the plan says what has happened:
   allows, and is mixed so that its proof ends just then. Unless that's at `now`, it has a "don't mix
   yet" line at `now`.
 - A deck that's down takes no load before the given time. A batch that's in it finishes baking.
-- A mixed or cooled batch that can't get to its first chance within tolerance is lost. It holds
-  nothing, and has one line at `now`. The exit is still 0.
+- A try loses a mixed or cooled batch that can't get to its first chance within tolerance.
 - Batches choose in the usual order, by the plan's mix times. If that loses any, they choose again
   with the mixed and cooled ones first, by recorded mix plus proof plus tolerance.
 - If that loses any too, up to ten more orders are tried. Each is like the second, but the mixed and
   cooled batches with the latest recorded mix time choose among the unmixed ones, in the usual
   order. Then those with the latest two times do, and so on. Loaded and done batches' times don't
   count. Of all the tries, the earliest that loses fewest is kept.
+- Then, before slack is given, each batch that the kept try lost has a last turn, in the order of
+  choice. It takes the soonest load that it can reach within tolerance, with the decks, carts and
+  cooler room that the others have left, and its stay follows the usual rules. For decks, carts,
+  slack and the order of lines, it counts as having chosen last.
+- A batch that has no such load is lost. It holds nothing, not even a place in the cooler that it's
+  in, and has one line at `now`. The exit is still 0.
 - The columns and the summary go by the lines shown. With no lines, the summary stands alone.
 - These are refused, naming the later line if two clash: a record without `now`, or given twice; an
   unknown batch, deck or cart; a step after `now` or before that batch's earlier step; `cooled`

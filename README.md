@@ -106,7 +106,9 @@ then has only what's left to do:
 Dough that's mixed can wait or be cooled, but can't be pushed back, so it may be lost. If any is,
 the batches choose again with the mixed dough first, and then in up to ten more orders, in which the
 dough that was mixed last goes back to its usual turn. The earliest try that loses fewest is kept.
-Not every order is tried, so another order might still save a batch that's reported lost.
+Each batch that it lost then has a last turn, and takes the soonest load that it can reach with the
+decks, carts and room in the cooler that the others have left. Only a batch that has none is
+reported lost. Not every order is tried, so another order might still save it.
 
 A loss still exits with 0. A record that can't be true is a mistake in the plan. NOTES.md has all
 the rules.

@@ -20,13 +20,23 @@ pub fn book(day: Plan) -> Schedule {
     ahead.retain(batch => recorded_mix(batch) != latest)
   }
 
-  best
+  var bookings = best.bookings, lost = List<Batch>()
+  for batch in best.lost {
+    if last_turn(day, bookings, batch) is some(booking) {
+      bookings.push(booking)
+    } else {
+      lost.push(batch)
+    }
+  }
+
+  Schedule { bookings: hand_out(day, with_slack(day, bookings)), lost }
 }
 
 fn recorded_mix(batch: Batch) -> Int? {
   if batch.stage is :mixed(mix) | :cooled(mix, _) { mix } else { none }
 }
 
+// The bookings have no slack, decks or carts yet.
 fn book_in_order(day: Plan, order: [Batch]) -> Schedule {
   var bookings = List<Booking>(), lost = List<Batch>()
   for turn, batch in order {
@@ -39,7 +49,7 @@ fn book_in_order(day: Plan, order: [Batch]) -> Schedule {
     }
   }
 
-  Schedule { bookings: hand_out(day, with_slack(day, bookings)), lost }
+  Schedule { bookings, lost }
 }
 
 // The proof so far, in parts of which a minute in the cooler adds one.
@@ -76,18 +86,38 @@ fn choose(day: Plan, earlier: [Booking], later: [Batch], batch: Batch) -> Bookin
   as_it_is = Booking { batch, mix, stay, load, deck: 0, cart: 0 }
   just_in_time = Booking { ..as_it_is, mix: load - batch.dough.proof }
   if batch.stage == :unmixed and batch.mix < now { return just_in_time }
-  if is_proofed(day, as_it_is) { return as_it_is }
-  if stay is none and day.cooler is some(cooler) {
-    for start in reverse max(mix, now)..load {
-      taken = later.count(other => other.stage is :cooled(_, _))
-        + earlier.count(other => other.stay is some(own) and own.start <= start < other.load)
-      if taken >= cooler.places { break }
-      cooled = Booking { ..as_it_is, stay: Stay { start, slowdown: cooler.slowdown } }
-      if is_proofed(day, cooled) { return cooled }
-    }
+  if keep(day, earlier, later, as_it_is) is some(kept) { return kept }
+  if batch.stage == :unmixed { just_in_time } else { none }
+}
+
+// Gets the booking to its load as it is, or else by the shortest stay that there's room for.
+fn keep(day: Plan, earlier: [Booking], later: [Batch], booking: Booking) -> Booking? {
+  if is_proofed(day, booking) { return booking }
+  if booking.stay is not none { return none }
+  cooler = try day.cooler
+  for start in reverse max(booking.mix, day.now else 0)..booking.load {
+    taken = later.count(other => other.stage is :cooled(_, _))
+      + earlier.count(other => other.stay is some(own) and own.start <= start < other.load)
+    if taken >= cooler.places { break }
+    cooled = Booking { ..booking, stay: Stay { start, slowdown: cooler.slowdown } }
+    if is_proofed(day, cooled) { return cooled }
   }
 
-  if batch.stage == :unmixed { just_in_time } else { none }
+  none
+}
+
+// Tries every load, until the batch would have overproofed even if it had always been cooled.
+fn last_turn(day: Plan, others: [Booking], batch: Batch) -> Booking? {
+  mix = try recorded_mix(batch)
+  stay: Stay? = if batch.stage is :cooled(_, recorded) { recorded } else { none }
+  last = mix + (batch.dough.proof + batch.dough.tolerance) * parts_per_minute(day)
+  for load in (day.now else 0)..=last {
+    if not can_bake(day, others, batch, load) { continue }
+    as_it_is = Booking { batch, mix, stay, load, deck: 0, cart: 0 }
+    if keep(day, others, [], as_it_is) is some(kept) { return kept }
+  }
+
+  none
 }
 
 // Each move that's called for goes back a minute at a time, until that would break a rule.

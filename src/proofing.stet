@@ -42,6 +42,14 @@ pub fn shortest_stay(dough: Dough, wait: Int, slowdown: Slowdown) -> Int? {
   if progress.can_load(dough) { stay } else { none }
 }
 
+// Returns the first wait, from `wait` on, that whole minutes in the cooler could shorten to a proof
+// within the tolerance. With no tolerance that has to be exact, and only some waits allow it.
+pub fn next_reachable(dough: Dough, wait: Int, slowdown: Slowdown) -> Int {
+  require wait >= dough.proof
+
+  if dough.tolerance > 0 { wait } else { dough.proof + (wait - dough.proof).round_up(slowdown - 1) }
+}
+
 // Returns the most minutes in the cooler that let a batch reach its minimum proof `wait` minutes
 // after it's mixed.
 pub fn longest_stay(dough: Dough, wait: Int, slowdown: Slowdown) -> Int {

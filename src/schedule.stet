@@ -1,6 +1,6 @@
 // Decides when each batch is mixed and loaded, and on which deck and cart. Dough can't be unmixed,
 // so this has to look ahead at the whole day before the first batch is started.
-part cooler_slack, schedule_rules
+part cooler_slack, last_turn, schedule_rules
 
 import ./handout { Need, Unit }
 import ./occupancy { Occupancy, Span }
@@ -33,17 +33,17 @@ data Timing { batch: Batch, mix: Int, stay: Stay?, load: Int, is_lost: Bool = fa
 // just because another was given one particular deck or cart, when any would have done.
 pub fn book_day(day: Plan) -> Schedule {
   claim terminates
-  spec settled = equip(day, choose_times(day).filter(timing => not timing.is_lost))
-  claim settled.map(timing_of) == choose_times(day).filter(timing => not timing.is_lost)
+  spec chosen = give_last_turns(day, choose_times(day))
+  spec settled = equip(day, chosen.filter(timing => not timing.is_lost))
+  claim settled.map(timing_of) == chosen.filter(timing => not timing.is_lost)
   claim has_slack(day, settled, result.bookings) and is_safe(day, result.bookings)
-  claim result.lost
-    == choose_times(day).filter(timing => timing.is_lost).map(timing => timing.batch)
+  claim result.lost == chosen.filter(timing => timing.is_lost).map(timing => timing.batch)
   claim is_well_equipped(day, result.bookings)
 
   // No good dough is thrown away, even counting the room in the cooler that slack goes on to take.
   claim every batch in result.lost { is_beyond_saving(day, settled.map(timing_of), batch) }
 
-  timings = choose_times(day)
+  timings = give_last_turns(day, choose_times(day))
   saved = timings.filter(timing => not timing.is_lost)
   prove every minute: Int { count_baking(saved, minute) == count_baking(timings, minute) }
   prove every temperature: Int, minute: Int {
@@ -303,11 +303,12 @@ fn take_turns(day: Plan, queue: [Batch]) -> List<Timing> {
     if is_to_load(timing) { timing.load >= timing.mix + timing.batch.dough.proof }
   }
 
-  var diary = Diary(day)
+  in_cooler = day.batches.count(batch => batch.is_in_cooler())
+  var diary = Diary(day, (day.cooler?.places else 0) - in_cooler)
   var timings = List<Timing>()
   for turn, batch in queue {
     invariant timings.map(timing => timing.batch) == queue[..turn]
-    invariant diary.counts(day, timings)
+    invariant diary.counts(day, timings) and diary.cooler_places == open_places(day, timings)
     invariant every timing in timings { follows_record(day, timing) }
     invariant every timing in timings {
       if is_to_load(timing) { is_well_timed(day, timing) }
@@ -326,6 +327,7 @@ fn take_turns(day: Plan, queue: [Batch]) -> List<Timing> {
 
     timing = diary.find_timing(day, batch, proof_only(timings))
     diary.enter(proof_only(day), timing, proof_only(timings))
+    if batch.is_in_cooler() { diary.cooler_places += 1 }
     timings.push(timing)
   }
 
@@ -338,14 +340,14 @@ fn take_turns(day: Plan, queue: [Batch]) -> List<Timing> {
 type Diary { decks: Map<Int, Occupancy>, carts: Occupancy, cooler: Occupancy, cooler_places: Int }
 
 // A deck or a cart that can't be had yet counts as in use from the start of the day.
-fn Diary.new(day: Plan) -> Diary {
-  claim result.counts(day, [])
+fn Diary.new(day: Plan, cooler_places: Int) -> Diary {
+  claim result.counts(day, []) and result.cooler_places == cooler_places
 
   Diary {
     decks: busy_by_kind(deck_stock(day)),
     carts: busy_by_kind(cart_stock(day)).get(0) else Occupancy(),
     cooler: Occupancy(),
-    cooler_places: (day.cooler?.places else 0) - day.batches.count(batch => batch.is_in_cooler()),
+    cooler_places,
   }
 }
 
@@ -373,8 +375,7 @@ spec fn count_in_use(busy: Map<Int, Occupancy>, kind: Int, minute: Int) -> Int {
 }
 
 spec fn Diary.counts(self, day: Plan, timings: [Timing]) -> Bool {
-  @cooler_places == open_places(day, timings)
-    and (every minute: Int { @carts.at(minute) == carts_taken(day, timings, minute) })
+  (every minute: Int { @carts.at(minute) == carts_taken(day, timings, minute) })
     and (every minute: Int { @cooler.at(minute) == count_cooling(timings, minute) })
     and every temperature: Int, minute: Int {
       count_in_use(@decks, temperature, minute) == decks_taken(day, timings, temperature, minute)
@@ -382,7 +383,8 @@ spec fn Diary.counts(self, day: Plan, timings: [Timing]) -> Bool {
 }
 
 fn Diary.find_timing(self, day: Plan, batch: Batch, earlier: ProofOnly<List<Timing>>) -> Timing {
-  proved require @counts(day, earlier) and day.batches.has(batch)
+  proved require @counts(day, earlier) and @cooler_places == open_places(day, earlier)
+  proved require day.batches.has(batch)
   claim result.batch == batch and follows_record(day, result)
   claim result.is_lost or is_well_timed(day, result)
   claim is_first_chance(day, earlier, batch, result.load)
@@ -393,22 +395,23 @@ fn Diary.find_timing(self, day: Plan, batch: Batch, earlier: ProofOnly<List<Timi
     }
   }
 
-  temperature = batch.dough.temperature
-  unused = Occupancy()
-  decks = @decks.get(temperature) else unused
-  deck_count = day.decks.count(deck => deck.temperature == temperature)
-  ready = ready_at(day, batch)
-  load = first_load(ready, batch.dough.bake, decks, deck_count, @carts, day.carts)
+  load = @first_chance(day, batch.dough, ready_at(day, batch))
   prove is_first_chance(day, earlier, batch, load)
   @arrange(day, batch, load)
 }
 
-fn Diary.enter(edit self, day: ProofOnly<Plan>, timing: Timing, earlier: ProofOnly<List<Timing>>) {
-  proved require @counts(day, earlier) and timing.batch.stage is not :loaded(_)
-  claim @counts(day, earlier + [timing])
+fn Diary.first_chance(self, day: Plan, dough: Dough, earliest: Int) -> Int {
+  unused = Occupancy()
+  decks = @decks.get(dough.temperature) else unused
+  deck_count = day.decks.count(deck => deck.temperature == dough.temperature)
+  first_load(earliest, dough.bake, decks, deck_count, @carts, day.carts)
+}
 
-  if timing.batch.is_in_cooler() { @cooler_places += 1 }
-  if timing.is_lost { return }
+fn Diary.enter(edit self, day: ProofOnly<Plan>, timing: Timing, earlier: ProofOnly<List<Timing>>) {
+  proved require @counts(day, earlier)
+  claim @counts(day, earlier + [timing]) and @cooler_places == old @cooler_places
+
+  if timing.is_lost or timing.batch.stage is :loaded(_) { return }
   bake = Span { start: timing.load, end: timing.load + timing.batch.dough.bake }
   @decks.get_or_insert(timing.batch.dough.temperature, Occupancy()).add(bake)
   @carts.add(bake)

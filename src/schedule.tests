@@ -170,6 +170,55 @@ test "on the second try, the plan's order breaks a tie between mixed batches" {
     ]
 }
 
+// A pie has no tolerance, so from this cooler it can only be loaded at 05:03, 05:06, 05:09 and so
+// on.
+const late_pie = """
+  deck low at 180; carts 2; cooler holds 1 slows 4; down low until 5:01
+  batch a of pie mix 4:00; mixed a at 4:00
+  """
+
+test "a last turn moves no other batch, and comes after them all" {
+  expect summary("{late_pie}; now 4:01; batch b of pie mix 4:01")
+    == ["b 04:01-05:01 deck 0 cart 0", "a 04:00-05:33 deck 0 cart 0 cooled from 04:49"]
+}
+
+test "a last turn passes over a gap that has no exact load" {
+  expect summary("{late_pie}; now 4:01; batch b of pie mix 4:32")
+    == ["b 04:32-05:32 deck 0 cart 0", "a 04:00-06:03 deck 0 cart 0 cooled from 04:39"]
+}
+
+test "a last turn calls for no move before now" {
+  expect summary("{late_pie}; now 4:59") == ["a 04:00-05:03 deck 0 cart 0 cooled from 04:59"]
+  expect summary("{late_pie}; now 5:00") == ["a lost"]
+}
+
+test "of two lost batches, the one that chose first has the first last turn" {
+  rest = "{late_pie}; now 4:01; batch z of pie mix 3:59; mixed z at 4:00"
+  expect summary(rest) == ["a lost", "z 04:00-05:03 deck 0 cart 0 cooled from 04:59"]
+  expect summary(rest.replace("holds 1", "holds 2")) == [
+    "z 04:00-05:03 deck 0 cart 0 cooled from 04:59",
+    "a 04:00-05:33 deck 0 cart 0 cooled from 04:49",
+  ]
+}
+
+test "an unmixed batch with no tolerance is pushed back, and doesn't take a later load" {
+  expect summary("{late_pie.replace("mixed a at 4:00", "")}; now 4:00")
+    == ["a 04:01-05:01 deck 0 cart 0"]
+}
+
+test "a move that a last turn calls for has its slack" {
+  expect summary("""
+    {one_deck}; deck low at 180; cooler holds 1 slows 4 slack 5; now 4:30; down top until 5:40
+    dough roll proof 20 tolerance 60 bake 9 at 180
+    batch a of rye mix 4:00; mixed a at 4:00
+    batch b of roll mix 4:05; mixed b at 4:05; cooled b at 4:30
+    """)
+    == [
+      "b 04:05-04:30 deck 1 cart 0 cooled from 04:30",
+      "a 04:00-05:40 deck 0 cart 0 cooled from 04:55",
+    ]
+}
+
 // a is only saved if c chooses among the unmixed batches. Each pie has a deck of its own, and was
 // mixed at one of these minutes past five, which are all later than c's mix.
 fn losses_with_later_mixes(minutes: [Int], extra: Str = "") -> Int {

@@ -210,14 +210,19 @@ spec fn is_best_choice(day: Plan, earlier: [Timing], timing: Timing) -> Bool {
       and is_least_disturbed(day, earlier, timing))
 }
 
-// All that's claimed of the times, whichever order the batches chose in.
-spec fn is_sound(day: Plan, timings: [Timing]) -> Bool {
+// The floor could keep to these times.
+spec fn is_workable(day: Plan, timings: [Timing]) -> Bool {
   (every timing in timings { follows_record(day, timing) })
     and (every timing in timings {
       if is_to_load(timing) { is_well_timed(day, timing) }
     })
     and is_never_overbooked(day, timings)
-    and (every minute: Int { count_cooling(timings, minute) <= cooler_places(day) })
+    and every minute: Int { count_cooling(timings, minute) <= cooler_places(day) }
+}
+
+// All that's claimed of a try, whichever order the batches chose in.
+spec fn is_sound(day: Plan, timings: [Timing]) -> Bool {
+  is_workable(day, timings)
     and every i, timing in timings { is_best_choice(day, timings[..i], timing) }
 }
 
@@ -240,7 +245,30 @@ spec fn fits_among(day: Plan, others: [Timing], timing: Timing) -> Bool {
 }
 
 spec fn is_beyond_saving(day: Plan, others: [Timing], batch: Batch) -> Bool {
-  every timing: Timing { if timing.batch == batch { not fits_among(day, others, timing) } }
+  every timing: Timing {
+    if timing.batch == batch { not fits_among(day, others, timing) }
+  }
+}
+
+// No sooner load fits among the `others`, and any stay is no longer than it needs to be.
+spec fn is_soonest_fit(day: Plan, others: [Timing], timing: Timing) -> Bool {
+  fits_among(day, others, timing) and is_kept(timing, timing.mix) and every sooner: Timing {
+    if sooner.batch == timing.batch and sooner.load < timing.load {
+      not fits_among(day, others, sooner)
+    }
+  }
+}
+
+// Those that `tried` saved come first, as they were. Those that it lost follow in their order, and
+// each that's now saved has the soonest load that all those before it have left.
+spec fn has_had_last_turns(day: Plan, tried: [Timing], timings: [Timing]) -> Bool {
+  saved = tried.filter(timing => not timing.is_lost)
+  lost = tried.filter(timing => timing.is_lost)
+  timings.map(timing => timing.batch) == (saved + lost).map(timing => timing.batch)
+    and timings[..saved.size] == saved
+    and every i in saved.size..timings.size {
+      timings[i].is_lost or is_soonest_fit(day, timings[..i], timings[i])
+    }
 }
 
 spec fn deadline(batch: Batch) -> Int { batch.mix + batch.dough.proof + batch.dough.tolerance }
