@@ -129,16 +129,22 @@ the rules.
   plan's mix times. The second has the mixed and cooled batches first, by when their tolerances
   would run out from their recorded mixes. Each of up to ten more leaves the batches of one more mix
   time, latest first, among the unmixed ones. The earliest try that loses fewest is kept.
-- Unless it's lost, each is loaded at its first chance: the first minute, from `now` and after its
-  proof, when those that chose before it have left a suitable deck and a cart for its whole bake.
-- A batch is sent to the cooler only if its first chance is past its tolerance. Apart from slack, it
-  stays no longer than it needs.
-- A mix that isn't overdue is pushed back, or a mixed batch is lost, only if neither waiting nor a
+- In a try, each batch that isn't lost is loaded at its first chance: the first minute, from `now`
+  and after its proof, when those that chose before it have left a suitable deck and a cart for its
+  whole bake.
+- A batch is sent to the cooler only if its load is past its tolerance. Apart from slack, it stays
+  no longer than it needs.
+- A try pushes back a mix that isn't overdue, or loses a mixed batch, only if neither waiting nor a
   stay in the cooler gets it to its first chance within tolerance. The stay has to begin from `now`
   on, and needs a place that's free. A batch that's in the cooler already and has yet to choose
   counts as keeping its place all day.
-- A cooled batch is lost just when it would have overproofed by its first chance.
+- A try loses a cooled batch just when it would have overproofed by its first chance.
 - If a mix is pushed back or overdue, its proof ends just at its load.
+- The last turns change no other batch's times. They're taken in the order of choice, and a batch
+  that's saved by one has the soonest load that fits in what's left, and counts as choosing last.
+- No batch is lost if the decks, carts and cooler room that the others leave free could get it to
+  any load within tolerance, by waiting or by one stay that ends at the load. No more are lost than
+  in either of the first two orders.
 - Decks and carts are handed out once the times are settled. There's always one of each for a load,
   and it gets the first suitable deck that's up, and the lowest cart, that no other batch has in
   that minute.
@@ -147,8 +153,8 @@ the rules.
 - A move gets less than the whole slack only if one more minute would put it before the mix or
   `now`, underproof the batch or overfill the cooler.
 
-None of this says that a lost batch couldn't have been saved. Another order, a later load, or a
-place in the cooler that's about to be freed might have done it. REVIEWS.md has examples.
+None of this says that a lost batch couldn't have been saved by moving the others. Another order
+might have done it.
 
 Scheduling is also proved never to run forever. That it doesn't stop with an error instead, such as
 an overflow, is only tested. The proofs start from the plan as it was read.

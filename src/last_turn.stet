@@ -11,12 +11,44 @@ fn give_last_turns(day: Plan, tried: [Timing]) -> List<Timing> {
     if timing.is_lost { is_beyond_saving(day, result, timing.batch) }
   }
 
-  var timings = tried.filter(timing => not timing.is_lost)
-  if timings.size == tried.size { return timings }
+  saved = tried.filter(timing => not timing.is_lost)
+  lost = tried.filter(timing => timing.is_lost)
+  proof lost_take_nothing(tried)
+  prove is_permutation(saved + lost, tried)
+  prove is_what_is_left(day, (saved + lost).map(timing => timing.batch))
+  prove is_workable(day, saved)
+  if lost.is_empty() { return saved }
 
-  var diary = diary_of(day, timings)
-  for lost in tried.filter(timing => timing.is_lost) {
-    timing = diary.find_last_turn(day, lost.batch, proof_only(timings)) else lost
+  prove every i, timing in tried {
+    if timing.is_lost and timing.batch.is_in_cooler() { is_beyond_saving(day, saved, timing.batch) }
+  } by {
+    prefix_takes_less(tried, i)
+    cooled_stays_lost(day, tried[..i], timing)
+    stays_beyond_saving(day, tried[..i], saved, timing.batch)
+  }
+
+  var diary = diary_of(day, saved), timings = copy saved
+  for turn, first_try in lost {
+    invariant timings.map(timing => timing.batch)
+      == (saved + lost[..turn]).map(timing => timing.batch)
+    invariant timings[..saved.size] == saved and takes_no_more(saved, timings)
+    invariant diary.counts(day, timings) and diary.cooler_places == cooler_places(day)
+    invariant is_workable(day, timings) and losses(timings) <= turn
+    invariant every i in saved.size..timings.size {
+      timings[i].is_lost or is_soonest_fit(day, timings[..i], timings[i])
+    }
+
+    invariant every timing in timings {
+      if timing.is_lost { is_beyond_saving(day, timings, timing.batch) }
+    }
+
+    timing = diary.find_last_turn(day, first_try.batch, proof_only(timings)) else first_try
+    prove if first_try.batch.is_in_cooler() { is_beyond_saving(day, timings, first_try.batch) } by {
+      stays_beyond_saving(day, saved, timings, first_try.batch)
+    }
+
+    prove if timing.is_lost { is_beyond_saving(day, timings, timing.batch) }
+    proof adding_a_turn(day, timings, timing)
     diary.enter(proof_only(day), timing, proof_only(timings))
     timings.push(timing)
   }
@@ -26,6 +58,7 @@ fn give_last_turns(day: Plan, tried: [Timing]) -> List<Timing> {
 
 // Every batch has chosen, so no place in the cooler is held back.
 fn diary_of(day: Plan, timings: [Timing]) -> Diary {
+  proved require every timing in timings { follows_record(day, timing) }
   claim result.counts(day, timings) and result.cooler_places == cooler_places(day)
 
   var diary = Diary(day, day.cooler?.places else 0)
@@ -46,18 +79,103 @@ fn Diary.find_last_turn(self, day: Plan, batch: Batch, others: ProofOnly<List<Ti
     timing.batch == batch and is_soonest_fit(day, others, timing)
   }
 
+  claim if result is none and batch.stage is :mixed(_) { is_beyond_saving(day, others, batch) }
+
   // A batch that's in the cooler would have overproofed by its first chance, and has no sooner one.
   :mixed(mix) = batch.stage else return none
-  slowdown = try day.cooler?.slowdown
-  last = mix + (batch.dough.proof + batch.dough.tolerance) * slowdown
-  var earliest = ready_at(day, batch)
-  while earliest <= last {
-    load = @first_chance(day, batch.dough, earliest)
-    earliest = mix + proofing.next_reachable(batch.dough, load - mix, slowdown)
+  dough = batch.dough
+  var load = @first_chance(day, dough, ready_at(day, batch), others)
+  proof fitting_loads_have_room(day, others, batch)
+  if day.cooler is some(Cooler { slowdown, .. }) {
+    longest_wait = (dough.proof + dough.tolerance) * slowdown
+    while load - mix <= longest_wait {
+      invariant is_ready(day, batch, load) and has_room_to_bake(day, others, dough, load)
+      invariant fits_no_sooner(day, others, batch, load)
+      decreases longest_wait + 1 + mix - load
 
-    // If there's no stay for this load, there's none for a later one, which would begin no later.
-    if earliest == load { return @keep(day, batch, mix, load) }
+      next = mix + proofing.next_reachable(dough, load - mix, slowdown)
+      if next == load { break }
+      prove fits_no_sooner(day, others, batch, next)
+      load = @first_chance(day, dough, next, others)
+    }
   }
 
-  none
+  // If no stay gets it to this load, none gets it to a later one, since that would begin no later.
+  prove is_ready(day, batch, load) and has_room_to_bake(day, others, dough, load)
+  prove fits_no_sooner(day, others, batch, load)
+  @keep(day, batch, mix, load)
+}
+
+// In no minute do `fewer` take more carts, decks or places in the cooler than `more` do.
+spec fn takes_no_more(fewer: [Timing], more: [Timing]) -> Bool {
+  (every minute: Int { count_baking(fewer, minute) <= count_baking(more, minute) })
+    and (every minute: Int { count_cooling(fewer, minute) <= count_cooling(more, minute) })
+    and every temperature: Int, minute: Int {
+      count_baking_at(fewer, temperature, minute) <= count_baking_at(more, temperature, minute)
+    }
+}
+
+proof fn lost_take_nothing(timings: [Timing]) {
+  spec saved = timings.filter(timing => not timing.is_lost)
+  claim takes_no_more(saved, timings) and takes_no_more(timings, saved)
+
+  prove every minute: Int { count_baking(saved, minute) == count_baking(timings, minute) }
+  prove every minute: Int {
+    count_cooling(saved, minute) == count_cooling(timings, minute)
+  }
+
+  prove every temperature: Int, minute: Int {
+    count_baking_at(saved, temperature, minute) == count_baking_at(timings, temperature, minute)
+  }
+}
+
+proof fn prefix_takes_less(timings: [Timing], size: Int) {
+  require 0 <= size <= timings.size
+  claim takes_no_more(timings[..size], timings)
+}
+
+proof fn stays_beyond_saving(day: Plan, fewer: [Timing], more: [Timing], batch: Batch) {
+  require takes_no_more(fewer, more) and is_beyond_saving(day, fewer, batch)
+  claim is_beyond_saving(day, more, batch)
+
+  prove every timing: Timing {
+    if fits_among(day, more, timing) { fits_among(day, fewer, timing) }
+  }
+}
+
+proof fn fitting_loads_have_room(day: Plan, others: [Timing], batch: Batch) {
+  require batch.stage is :mixed(_) | :cooled(_, _)
+  claim every timing: Timing {
+    if timing.batch == batch and fits_among(day, others, timing) {
+      is_ready(day, batch, timing.load) and has_room_to_bake(day, others, batch.dough, timing.load)
+    }
+  }
+}
+
+proof fn cooled_stays_lost(day: Plan, earlier: [Timing], lost: Timing) {
+  require lost.is_lost and lost.batch.stage is :cooled(_, _) and is_best_choice(day, earlier, lost)
+  claim is_beyond_saving(day, earlier, lost.batch)
+
+  fitting_loads_have_room(day, earlier, lost.batch)
+  prove fits_no_sooner(day, earlier, lost.batch, lost.load)
+}
+
+proof fn adding_a_turn(day: Plan, timings: [Timing], next: Timing) {
+  require is_workable(day, timings) and follows_record(day, next)
+  require every timing in timings + [next] {
+    if timing.is_lost { is_beyond_saving(day, timings, timing.batch) }
+  }
+
+  require next.is_lost or (fits_among(day, timings, next) and next.batch.stage is :mixed(_))
+  claim is_workable(day, timings + [next]) and takes_no_more(timings, timings + [next])
+  claim every timing in timings + [next] {
+    if timing.is_lost { is_beyond_saving(day, timings + [next], timing.batch) }
+  }
+
+  prove takes_no_more(timings, timings + [next])
+  prove every timing in timings + [next] {
+    if timing.is_lost { is_beyond_saving(day, timings + [next], timing.batch) }
+  } by {
+    stays_beyond_saving(day, timings, timings + [next], timing.batch)
+  }
 }

@@ -32,6 +32,16 @@ pub fn shortest_stay(dough: Dough, wait: Int, slowdown: Slowdown) -> Int? {
     not is_within_tolerance(dough, wait - shorter, shorter, slowdown)
   }
 
+  // No stay for a longer wait begins later.
+  claim every warm: Int, cooled: Int {
+    if is_reachable(dough, wait, slowdown)
+        and warm >= 0
+        and warm + cooled >= wait
+        and is_within_tolerance(dough, warm, cooled, slowdown) {
+      result is some(stay) and wait - stay >= warm
+    }
+  }
+
   // Every `slowdown` minutes in the cooler save all but one of those minutes.
   excess = wait - (dough.proof + dough.tolerance)
   stay = excess + excess.ceil_div(slowdown - 1)
@@ -42,12 +52,22 @@ pub fn shortest_stay(dough: Dough, wait: Int, slowdown: Slowdown) -> Int? {
   if progress.can_load(dough) { stay } else { none }
 }
 
-// Returns the first wait, from `wait` on, that whole minutes in the cooler could shorten to a proof
-// within the tolerance. With no tolerance that has to be exact, and only some waits allow it.
+// Every `slowdown` minutes in the cooler take `slowdown - 1` off the proof. With no tolerance, they
+// have to take off just what the wait has to spare.
+pub spec fn is_reachable(dough: Dough, wait: Int, slowdown: Slowdown) -> Bool {
+  dough.tolerance > 0 or (wait - dough.proof) % (slowdown - 1) == 0
+}
+
+// Returns the first wait, from `wait` on, that a stay of whole minutes could suit.
 pub fn next_reachable(dough: Dough, wait: Int, slowdown: Slowdown) -> Int {
   require wait >= dough.proof
+  claim result >= wait and is_reachable(dough, result, slowdown)
+  claim every warm: Int, cooled: Int {
+    if wait <= warm + cooled < result { not is_within_tolerance(dough, warm, cooled, slowdown) }
+  }
 
-  if dough.tolerance > 0 { wait } else { dough.proof + (wait - dough.proof).round_up(slowdown - 1) }
+  if dough.tolerance > 0 { return wait }
+  dough.proof + (wait - dough.proof).round_up(slowdown - 1)
 }
 
 // Returns the most minutes in the cooler that let a batch reach its minimum proof `wait` minutes

@@ -45,14 +45,12 @@ pub fn book_day(day: Plan) -> Schedule {
 
   timings = give_last_turns(day, choose_times(day))
   saved = timings.filter(timing => not timing.is_lost)
-  prove every minute: Int { count_baking(saved, minute) == count_baking(timings, minute) }
-  prove every temperature: Int, minute: Int {
-    count_baking_at(saved, temperature, minute) == count_baking_at(timings, temperature, minute)
-  }
-
+  proof lost_take_nothing(timings)
   equipped = equip(day, saved)
-  prove every minute: Int {
-    count_cooling(saved, minute) == count_cooling(timings, minute)
+  prove every timing in timings {
+    if timing.is_lost { is_beyond_saving(day, saved, timing.batch) }
+  } by {
+    stays_beyond_saving(day, timings, saved, timing.batch)
   }
 
   prove every minute: Int {
@@ -218,6 +216,7 @@ fn need_of(timing: Timing, kind: Int, held: Size?) -> Need {
 fn choose_times(day: Plan) -> List<Timing> {
   claim is_what_is_left(day, result.map(timing => timing.batch))
   claim is_sound(day, result)
+  claim losses(result) <= min(losses(try_order(day, 0)), losses(try_order(day, 1)))
 
   spec tries = 2 + latest_mixes(day).size
   claim any kept in 0..tries {
@@ -248,6 +247,12 @@ fn choose_times(day: Plan) -> List<Timing> {
 // Try 0 is in the usual order, and try 1 has all the mixed dough first. Each later try sends the
 // batches of one more mix time back among the unmixed ones, where they were before it was recorded.
 fn try_order(day: Plan, number: Size) -> List<Timing> {
+  claim every j in 0..result.size {
+    every i in 0..j {
+      may_choose_before(result[i].batch, result[j].batch, number, latest_mixes(day))
+    }
+  }
+
   if number == 0 { return take_turns(day, usual_order(day)) }
   take_turns(day, rescue_order(day, latest_mixes(day).first_items(number - 1)))
 }
@@ -257,8 +262,31 @@ fn latest_mixes(day: Plan) -> List<Size> {
   claim are_latest_mixes(day, result)
 
   var mixes = day.batches.filter_map(batch => batch.proofing_since()).sorted()
+  spec all = mixes
+  prove every mix in all {
+    any batch in day.batches { recorded_mix(batch) == mix }
+  }
+
+  prove every batch in day.batches {
+    if recorded_mix(batch) is some(mix) { all.has(mix) }
+  }
+
   mixes.dedup()
-  mixes.last_items(max_extra_tries).reversed()
+  prove every mix in all { mixes.has(mix) }
+  prove every mix in mixes { all.has(mix) }
+  prove every j in 0..mixes.size {
+    every i in 0..j { mixes[i] < mixes[j] }
+  }
+
+  latest = mixes.last_items(max_extra_tries).reversed()
+  prove every i, mix in latest { mix == mixes[mixes.size - 1 - i] }
+  prove every i, mix in mixes {
+    if i >= mixes.size - 10 { latest[mixes.size - 1 - i] == mix } else { mix < latest[9] }
+  }
+
+  prove every mix in mixes { latest.has(mix) or (latest.size == 10 and mix < latest[9]) }
+  prove every mix in latest { mixes.has(mix) }
+  latest
 }
 
 fn usual_order(day: Plan) -> List<Batch> {
@@ -395,20 +423,40 @@ fn Diary.find_timing(self, day: Plan, batch: Batch, earlier: ProofOnly<List<Timi
     }
   }
 
-  load = @first_chance(day, batch.dough, ready_at(day, batch))
+  load = @first_chance(day, batch.dough, ready_at(day, batch), earlier)
   prove is_first_chance(day, earlier, batch, load)
   @arrange(day, batch, load)
 }
 
-fn Diary.first_chance(self, day: Plan, dough: Dough, earliest: Int) -> Int {
+fn Diary.first_chance(
+  self,
+  day: Plan,
+  dough: Dough,
+  earliest: Int,
+  earlier: ProofOnly<List<Timing>>,
+) -> Int {
+  proved require @counts(day, earlier)
+  claim result >= earliest and has_room_to_bake(day, earlier, dough, result)
+  claim every sooner in earliest..result { not has_room_to_bake(day, earlier, dough, sooner) }
+
   unused = Occupancy()
   decks = @decks.get(dough.temperature) else unused
   deck_count = day.decks.count(deck => deck.temperature == dough.temperature)
+  prove deck_count == count_decks_at(day, dough.temperature)
+  prove every minute: Int {
+    decks.at(minute) == decks_taken(day, earlier, dough.temperature, minute)
+  }
+
+  prove every minute: Int {
+    is_full(day, earlier, dough.temperature, minute)
+      == (decks.at(minute) >= deck_count or @carts.at(minute) >= day.carts)
+  }
+
   first_load(earliest, dough.bake, decks, deck_count, @carts, day.carts)
 }
 
 fn Diary.enter(edit self, day: ProofOnly<Plan>, timing: Timing, earlier: ProofOnly<List<Timing>>) {
-  proved require @counts(day, earlier)
+  proved require @counts(day, earlier) and follows_record(day, timing)
   claim @counts(day, earlier + [timing]) and @cooler_places == old @cooler_places
 
   if timing.is_lost or timing.batch.stage is :loaded(_) { return }

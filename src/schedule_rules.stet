@@ -118,6 +118,10 @@ spec fn is_full(day: Plan, earlier: [Timing], temperature: Int, minute: Int) -> 
     or decks_taken(day, earlier, temperature, minute) >= count_decks_at(day, temperature)
 }
 
+spec fn has_room_to_bake(day: Plan, earlier: [Timing], dough: Dough, load: Int) -> Bool {
+  every minute in load..load + dough.bake { not is_full(day, earlier, dough.temperature, minute) }
+}
+
 // No minute needs more carts, or more decks at one temperature, than the bakery has.
 spec fn is_never_overbooked(day: Plan, timings: [Timing]) -> Bool {
   (every minute: Int { carts_taken(day, timings, minute) <= day.carts })
@@ -250,13 +254,17 @@ spec fn is_beyond_saving(day: Plan, others: [Timing], batch: Batch) -> Bool {
   }
 }
 
+spec fn fits_no_sooner(day: Plan, others: [Timing], batch: Batch, load: Int) -> Bool {
+  every timing: Timing {
+    if timing.batch == batch and fits_among(day, others, timing) { timing.load >= load }
+  }
+}
+
 // No sooner load fits among the `others`, and any stay is no longer than it needs to be.
 spec fn is_soonest_fit(day: Plan, others: [Timing], timing: Timing) -> Bool {
-  fits_among(day, others, timing) and is_kept(timing, timing.mix) and every sooner: Timing {
-    if sooner.batch == timing.batch and sooner.load < timing.load {
-      not fits_among(day, others, sooner)
-    }
-  }
+  fits_among(day, others, timing)
+    and fits_no_sooner(day, others, timing.batch, timing.load)
+    and is_kept(timing, timing.mix)
 }
 
 // Those that `tried` saved come first, as they were. Those that it lost follow in their order, and
@@ -313,6 +321,12 @@ spec fn may_be_rescued_before(a: Batch, b: Batch, recent: [Size]) -> Bool {
     (none, some(_)) => false
     (none, none) => deadline(a) <= deadline(b)
   }
+}
+
+// On the try with this number, `a` may choose before `b`.
+spec fn may_choose_before(a: Batch, b: Batch, number: Int, latest: [Size]) -> Bool {
+  if number <= 0 { return deadline(a) <= deadline(b) }
+  may_be_rescued_before(a, b, latest[..min(number - 1, latest.size)])
 }
 
 // It has each of the plan's batches once, apart from those that are done.
