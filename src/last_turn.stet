@@ -16,7 +16,6 @@ fn give_last_turns(day: Plan, tried: [Timing]) -> List<Timing> {
   proof lost_take_nothing(tried)
   prove is_permutation(saved + lost, tried)
   prove is_what_is_left(day, (saved + lost).map(timing => timing.batch))
-  prove is_workable(day, saved)
   if lost.is_empty() { return saved }
 
   prove every i, timing in tried {
@@ -47,7 +46,6 @@ fn give_last_turns(day: Plan, tried: [Timing]) -> List<Timing> {
       stays_beyond_saving(day, saved, timings, first_try.batch)
     }
 
-    prove if timing.is_lost { is_beyond_saving(day, timings, timing.batch) }
     proof adding_a_turn(day, timings, timing)
     diary.enter(proof_only(day), timing, proof_only(timings))
     timings.push(timing)
@@ -63,8 +61,6 @@ fn diary_of(day: Plan, timings: [Timing]) -> Diary {
 
   var diary = Diary(day, day.cooler?.places else 0)
   for done, timing in timings {
-    invariant diary.counts(day, timings[..done]) and diary.cooler_places == cooler_places(day)
-
     diary.enter(proof_only(day), timing, proof_only(timings[..done]))
   }
 
@@ -86,96 +82,21 @@ fn Diary.find_last_turn(self, day: Plan, batch: Batch, others: ProofOnly<List<Ti
   dough = batch.dough
   var load = @first_chance(day, dough, ready_at(day, batch), others)
   proof fitting_loads_have_room(day, others, batch)
+
+  // With no tolerance, a stay only suits some loads. This stops at the first of them that has a
+  // deck and a cart, or once the batch would have overproofed even if it had always been cooled.
   if day.cooler is some(Cooler { slowdown, .. }) {
     longest_wait = (dough.proof + dough.tolerance) * slowdown
     while load - mix <= longest_wait {
-      invariant is_ready(day, batch, load) and has_room_to_bake(day, others, dough, load)
       invariant fits_no_sooner(day, others, batch, load)
       decreases longest_wait + 1 + mix - load
 
       next = mix + proofing.next_reachable(dough, load - mix, slowdown)
       if next == load { break }
-      prove fits_no_sooner(day, others, batch, next)
       load = @first_chance(day, dough, next, others)
     }
   }
 
   // If no stay gets it to this load, none gets it to a later one, since that would begin no later.
-  prove is_ready(day, batch, load) and has_room_to_bake(day, others, dough, load)
-  prove fits_no_sooner(day, others, batch, load)
   @keep(day, batch, mix, load)
-}
-
-// In no minute do `fewer` take more carts, decks or places in the cooler than `more` do.
-spec fn takes_no_more(fewer: [Timing], more: [Timing]) -> Bool {
-  (every minute: Int { count_baking(fewer, minute) <= count_baking(more, minute) })
-    and (every minute: Int { count_cooling(fewer, minute) <= count_cooling(more, minute) })
-    and every temperature: Int, minute: Int {
-      count_baking_at(fewer, temperature, minute) <= count_baking_at(more, temperature, minute)
-    }
-}
-
-proof fn lost_take_nothing(timings: [Timing]) {
-  spec saved = timings.filter(timing => not timing.is_lost)
-  claim takes_no_more(saved, timings) and takes_no_more(timings, saved)
-
-  prove every minute: Int { count_baking(saved, minute) == count_baking(timings, minute) }
-  prove every minute: Int {
-    count_cooling(saved, minute) == count_cooling(timings, minute)
-  }
-
-  prove every temperature: Int, minute: Int {
-    count_baking_at(saved, temperature, minute) == count_baking_at(timings, temperature, minute)
-  }
-}
-
-proof fn prefix_takes_less(timings: [Timing], size: Int) {
-  require 0 <= size <= timings.size
-  claim takes_no_more(timings[..size], timings)
-}
-
-proof fn stays_beyond_saving(day: Plan, fewer: [Timing], more: [Timing], batch: Batch) {
-  require takes_no_more(fewer, more) and is_beyond_saving(day, fewer, batch)
-  claim is_beyond_saving(day, more, batch)
-
-  prove every timing: Timing {
-    if fits_among(day, more, timing) { fits_among(day, fewer, timing) }
-  }
-}
-
-proof fn fitting_loads_have_room(day: Plan, others: [Timing], batch: Batch) {
-  require batch.stage is :mixed(_) | :cooled(_, _)
-  claim every timing: Timing {
-    if timing.batch == batch and fits_among(day, others, timing) {
-      is_ready(day, batch, timing.load) and has_room_to_bake(day, others, batch.dough, timing.load)
-    }
-  }
-}
-
-proof fn cooled_stays_lost(day: Plan, earlier: [Timing], lost: Timing) {
-  require lost.is_lost and lost.batch.stage is :cooled(_, _) and is_best_choice(day, earlier, lost)
-  claim is_beyond_saving(day, earlier, lost.batch)
-
-  fitting_loads_have_room(day, earlier, lost.batch)
-  prove fits_no_sooner(day, earlier, lost.batch, lost.load)
-}
-
-proof fn adding_a_turn(day: Plan, timings: [Timing], next: Timing) {
-  require is_workable(day, timings) and follows_record(day, next)
-  require every timing in timings + [next] {
-    if timing.is_lost { is_beyond_saving(day, timings, timing.batch) }
-  }
-
-  require next.is_lost or (fits_among(day, timings, next) and next.batch.stage is :mixed(_))
-  claim is_workable(day, timings + [next]) and takes_no_more(timings, timings + [next])
-  claim every timing in timings + [next] {
-    if timing.is_lost { is_beyond_saving(day, timings + [next], timing.batch) }
-  }
-
-  prove takes_no_more(timings, timings + [next])
-  prove every timing in timings + [next] {
-    if timing.is_lost { is_beyond_saving(day, timings + [next], timing.batch) }
-  } by {
-    stays_beyond_saving(day, timings, timings + [next], timing.batch)
-  }
 }

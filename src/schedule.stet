@@ -1,6 +1,6 @@
 // Decides when each batch is mixed and loaded, and on which deck and cart. Dough can't be unmixed,
 // so this has to look ahead at the whole day before the first batch is started.
-part cooler_slack, last_turn, schedule_rules
+part cooler_slack, last_turn, last_turn_proofs, schedule_rules
 
 import ./handout { Need, Unit }
 import ./occupancy { Occupancy, Span }
@@ -262,30 +262,16 @@ fn latest_mixes(day: Plan) -> List<Size> {
   claim are_latest_mixes(day, result)
 
   var mixes = day.batches.filter_map(batch => batch.proofing_since()).sorted()
-  spec all = mixes
-  prove every mix in all {
+  prove every mix in mixes {
     any batch in day.batches { recorded_mix(batch) == mix }
   }
 
-  prove every batch in day.batches {
-    if recorded_mix(batch) is some(mix) { all.has(mix) }
-  }
-
   mixes.dedup()
-  prove every mix in all { mixes.has(mix) }
-  prove every mix in mixes { all.has(mix) }
-  prove every j in 0..mixes.size {
-    every i in 0..j { mixes[i] < mixes[j] }
-  }
-
   latest = mixes.last_items(max_extra_tries).reversed()
-  prove every i, mix in latest { mix == mixes[mixes.size - 1 - i] }
   prove every i, mix in mixes {
     if i >= mixes.size - 10 { latest[mixes.size - 1 - i] == mix } else { mix < latest[9] }
   }
 
-  prove every mix in mixes { latest.has(mix) or (latest.size == 10 and mix < latest[9]) }
-  prove every mix in latest { mixes.has(mix) }
   latest
 }
 
@@ -442,11 +428,6 @@ fn Diary.first_chance(
   unused = Occupancy()
   decks = @decks.get(dough.temperature) else unused
   deck_count = day.decks.count(deck => deck.temperature == dough.temperature)
-  prove deck_count == count_decks_at(day, dough.temperature)
-  prove every minute: Int {
-    decks.at(minute) == decks_taken(day, earlier, dough.temperature, minute)
-  }
-
   prove every minute: Int {
     is_full(day, earlier, dough.temperature, minute)
       == (decks.at(minute) >= deck_count or @carts.at(minute) >= day.carts)
