@@ -281,6 +281,40 @@ test "a record that can't be true is a mistake in the plan" with scenarios {
   })
 }
 
+test "a time that lacks its +1 is a mistake in the plan" with scenarios {
+  (lines, complaint) = each(
+    (
+      "batch a of baguette mix 23:00\ndown top until 01:00\nnow 23:50\nmixed a at 23:00",
+      "line 9: 01:00 is more than 12 hours before now (23:50), so is a +1 missing?",
+    ),
+    (
+      "batch b of baguette mix 00:30+1\nnow 00:40+1\nmixed b at 00:30",
+      "line 10: 00:30 is more than 12 hours before b's planned mix (00:30+1), so is a +1 missing?",
+    ),
+  )
+  with_tool(() => {
+    expect run_command("-", input: "{bakery}\n{lines}")
+      == CommandResult { exit_code: 1, stderr: "sequencer: {complaint}\n" }
+  })
+}
+
+test "a time that's just 12 hours early is believed" with scenarios {
+  expect_timeline(
+    """
+      {bakery}
+      dough sour proof 1500 tolerance 60 bake 45 at 240
+      batch a of sour mix 14:00; now 02:30+1; mixed a at 02:00; down top until 14:30
+      """,
+    """
+      03:00+1  a  load deck top (240°) with cart 1, proofed 1500 min
+      03:45+1  a  unload deck top, release cart 1
+      03:45+1  a  done
+
+      1 batch done by 03:45+1: 0 cooled, 0 pushed back.
+      """,
+  )
+}
+
 test "an unmixed batch gives way to save one that's mixed" with scenarios {
   expect_timeline(
     """
