@@ -1,3 +1,6 @@
+import ./plain_timeline
+import ./sample_plans { Underway }
+
 const bakery = """
   deck top at 230
   carts 2
@@ -215,4 +218,38 @@ test "only the batches that are still in the cooler have to fit in it" {
   expect cooler_complaint("{both}; mixed c at 4:00; cooled c at 4:00") == cooler_complaint(both)
   gone = each("done a", "loaded b at 4:30 on top with cart 1")
   expect cooler_complaint("{both}; {gone}") == "accepted"
+}
+
+// The plan's lines, with each time moved so that the day begins at `start`.
+fn lines_from(start: Int, day: Plan) -> List<Text> {
+  plain_timeline.plan_text(day).lines().map(line => {
+    line.words()
+      .map(word => day_time.parse(word).map(minute => day_time.format(start + minute)) else word)
+      .join(" ")
+  })
+}
+
+test "whichever record of a night shift loses its +1, that line is refused" (drawn: Underway) {
+  day = drawn.to_plan()
+  var lines = lines_from(each(23 * 60 + 50, 24 * 60), day)
+  if each(false, true) { lines.reverse() }
+  if each(false, true) {
+    for batch in day.batches.filter(batch => batch.stage != :done) {
+      lines.push("done {batch.name}")
+    }
+  }
+
+  expect parse(lines.join("\n")) succeeds
+  for i, line in lines {
+    if not line.contains("+1") or line.starts_with("batch") or line.starts_with("now") { continue }
+    var slipped = copy lines
+    slipped[i] = line.replace("+1", "")
+    (number, message) = mistake_in(slipped.join("\n"))
+    expect number == i + 1 and message.contains("a +1 missing")
+  }
+}
+
+fn mistake_in(text: Str) -> (Int?, Text) {
+  _ = parse(text) catch e { return (e.line, e.message) }
+  (none, "accepted")
 }
