@@ -103,3 +103,6 @@ When the plan says what has happened:
   without `mixed` or a cooler; a load at the wrong temperature; two batches that aren't done on one
   deck or cart; and more batches still in the cooler than it holds. A done batch's other lines are
   checked too.
+- So are a `down` time more than 12 hours before `now`, and a `mixed`, `cooled` or `loaded` time more
+  than 12 hours before its batch's planned mix, even if the batch is done. The message names the
+  line with that time, wherever it stands, and suggests `+1`, even if the steps are out of order too.

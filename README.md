@@ -108,10 +108,16 @@ the batches choose again with the mixed dough first, and then in up to ten more 
 dough that was mixed last goes back to its usual turn. The earliest try that loses fewest is kept.
 Each batch that it lost then has a last turn, and takes the soonest load that it can reach with the
 decks, carts and room in the cooler that the others have left. Only a batch that has none is
-reported lost. Not every order is tried, so another order might still save it.
+reported lost. Not every order is tried, so another order might still save it. A loss still exits
+with 0.
 
-A loss still exits with 0. A record that can't be true is a mistake in the plan. NOTES.md has all
-the rules.
+A record that can't be true is a mistake in the plan. So is a time that looks to have lost its `+1`:
+- a `down` time more than 12 hours before `now`, so take out a `down` line that's as old as that
+- a `mixed`, `cooled` or `loaded` time more than 12 hours before its batch's planned mix, even if
+  the batch is done
+
+Exactly 12 hours is accepted. A `batch` or `now` line without its `+1` may go unnoticed, so check
+those yourself. NOTES.md has all the rules.
 
 ## What's proved, and what isn't
 
@@ -207,5 +213,6 @@ gets past those checks. That a real schedule never trips them is only tested.
 - That every step and loss reaches the output, the order of the lines, how a time is written, the
   rest of the wording (with the times after "pushed back to" and "until"), and the summary. The
   whole output for generated plans, with and without records, is compared with a plain version's.
-- Reading the plan, and refusing a record that can't be true, such as two batches on one deck.
+- Reading the plan, and refusing a record that can't be true, such as two batches on one deck, or
+  a time that has lost its `+1`.
 - `--out` and `--minute`.

@@ -2,6 +2,9 @@
 // checked after the last line.
 part of plan_file
 
+// A time that's earlier than expected by more than this is taken to have lost its +1.
+const max_hours_early = 12
+
 // A time, and the line that gives it.
 data Stamp { line: Int, minute: Size }
 
@@ -45,13 +48,14 @@ fn FloorLog.apply_to(self, planned: Plan) -> Plan {
   deck_numbers = numbers_of(decks.map(deck => deck.name))
   for name, until in @outages {
     decks[look_up(deck_numbers, "deck", name, until.line)].down_until = until.minute
+    check_day(until, "now", now.minute)
   }
 
   batch_numbers = numbers_of(batches.map(batch => batch.name))
   var in_oven = List<(Int, Load)>(), in_cooler = List<Int>()
   for name, history in @histories {
     edit batch = batches[look_up(batch_numbers, "batch", name, history.first_line)]
-    history.check_times(name, now)
+    history.check_times(name, batch.mix, now)
     batch.stage = history.furthest_step(planned, deck_numbers, batch)
     if batch.is_in_cooler() and history.cooled is some(cooled) { in_cooler.push(cooled.line) }
     if batch.stage is :loaded(load) and history.loaded is some(loaded) {
@@ -93,15 +97,28 @@ fn look_up(numbers: Map<Text, Size>, kind: Str, name: Str, line: Int) -> Size {
   numbers.get(name) else fail Mistake { line, message: "there's no {kind} named {name}" }
 }
 
-// No step is after now, or before the step that it follows.
-fn History.check_times(self, batch: Str, now: Stamp) {
+// No step is long before the planned mix, after now, or before the step that it follows.
+fn History.check_times(self, batch: Str, planned_mix: Size, now: Stamp) {
   var steps = List<(Text, Stamp)>()
   if @mixed is some(stamp) { steps.push(("{batch} is mixed", stamp)) }
   if @cooled is some(stamp) { steps.push(("{batch} is cooled", stamp)) }
   if @loaded is some(loaded) { steps.push(("{batch} is loaded", loaded.stamp)) }
+
+  // This comes first, since a missing +1 can put the steps out of order too, and is the better
+  // hint.
+  for (_, stamp) in steps { check_day(stamp, "{batch}'s planned mix", planned_mix) }
   for (step, stamp) in steps { check_order(step, stamp, "now is", now) }
   for i in 1..steps.size {
     check_order(steps[i - 1].0, steps[i - 1].1, steps[i].0, steps[i].1)
+  }
+}
+
+fn check_day(stamp: Stamp, what: Str, expected: Size) {
+  if stamp.minute >= expected - max_hours_early * 60 { return }
+  fail Mistake {
+    line: stamp.line,
+    message: "{day_time.format(stamp.minute)} is more than {max_hours_early} hours before {what}"
+      + " ({day_time.format(expected)}), so is a +1 missing?",
   }
 }
 

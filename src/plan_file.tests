@@ -220,6 +220,24 @@ test "only the batches that are still in the cooler have to fit in it" {
   expect cooler_complaint("{both}; {gone}") == "accepted"
 }
 
+test "a time may be 12 hours early, but not a minute more" {
+  (record, what) = each(
+    ("down top until ?", "now (13:00)"),
+    ("mixed z at ?", "z's planned mix (13:00)"),
+    ("mixed z at ?; done z", "z's planned mix (13:00)"),
+    ("cooled z at ?; mixed z at 1:00", "z's planned mix (13:00)"),
+    ("loaded z at ? on top with cart 1", "z's planned mix (13:00)"),
+  )
+  lines = "{record}; batch z of rye mix 13:00; now 13:00; cooler holds 1 slows 2"
+  expect floor_complaint(lines.replace("?", "1:00")) == "accepted"
+  expect floor_complaint(lines.replace("?", "0:59"))
+    == "7: 00:59 is more than 12 hours before {what}, so is a +1 missing?"
+}
+
+test "a step may be long before now, and a deck may be down for days" {
+  expect floor_complaint("now 4:00+2; mixed a at 4:00; down top until 4:00+9") == "accepted"
+}
+
 // The plan's lines, with each time moved so that the day begins at `start`.
 fn lines_from(start: Int, day: Plan) -> List<Text> {
   plain_timeline.plan_text(day).lines().map(line => {

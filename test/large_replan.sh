@@ -14,7 +14,9 @@ BEGIN {
   for (i = 0; i < 9; i++)
     print "dough g" i " proof " 40 + i * 11 " tolerance " i * 3 " bake " 12 + i * 5 " at " 180 + i % 3 * 20
   for (i = 0; i < 20000; i++) {
-    print "batch b" i " of g" i % 9 " mix " at(now - 2000 + i * 7919 % 17000)
+    # A batch with a recorded time was planned for less than 12 hours after it.
+    span = i < 70 || i % 10 == 1 || i % 10 == 2 ? 2500 : 17000
+    print "batch b" i " of g" i % 9 " mix " at(now - 2000 + i * 7919 % span)
     if (i < 30) print "loaded b" i " at " at(now - i) " on d" i " with cart " 40 - i
     else if (i < 70) print "mixed b" i " at " at(now - i) "\ncooled b" i " at " at(now - i % 20)
     else if (i % 10 == 0) print "done b" i
