@@ -158,6 +158,23 @@ test "--out doesn't overwrite a plan that came through a pipe" with scenarios {
   })
 }
 
+// The plan comes through a pipe, and --out names a file with these contents.
+fn expect_left_alone(contents: [u8]) {
+  write_file("today", contents)
+  refusal = run_command("- --out today", input: morning_plan)
+  expect refusal.exit_code == 2 and refusal.stdout == ""
+  expect refusal.stderr.contains("--out would overwrite a plan")
+  expect read_file_bytes("today") is some(kept) and kept == contents
+}
+
+test "--out doesn't overwrite part of a plan, or a plan with a typo" with scenarios {
+  contents = each(
+    "batch a of baguette mix 04:00\nbatch b of baguette mix 04:30\n",
+    "{bakery}\nbatch a of rey mix 04:00\n",
+  )
+  with_tool(() => expect_left_alone(contents))
+}
+
 test "however any plan is given, --out leaves its file alone" (sample: Sample) with scenarios {
   text = plain_timeline.plan_text(sample.to_plan())
 
