@@ -1,10 +1,11 @@
 // These tests run the real main on a simulated machine.
+import random
 import server/scenarios {
   CommandResult, check_all_or_nothing, main_host, move_clock, read_file_bytes, run_command,
   start_command, wait, write_file,
 }
 import ./plain_timeline
-import ./sample_plans { Sample }
+import ./sample_plans { Sample, Underway }
 
 const morning_plan: [u8] = embed "../examples/morning.plan"
 const morning_timeline: [u8] = embed "../examples/morning.timeline"
@@ -173,6 +174,70 @@ test "--out doesn't overwrite part of a plan, or a plan with a typo" with scenar
     "{bakery}\nbatch a of rey mix 04:00\n",
   )
   with_tool(() => expect_left_alone(contents))
+}
+
+type Encoding = utf8 | damaged_utf8 | utf16_le | utf16_be
+
+fn encode(text: Str, encoding: Encoding) -> List<u8> {
+  var units = List<u16>()
+  units.extend_utf16("\u{feff}{text}")
+  match encoding {
+    :utf8 => copy text.bytes
+    :damaged_utf8 => concat([[0xff, 0xfe, '\n'], text, [' ', 0xe8]])
+    :utf16_le => units.flat_map(unit => unit.le_bytes())
+    :utf16_be => units.flat_map(unit => unit.be_bytes())
+  }
+}
+
+// What may come before a line of a plan in a file, and after its first word.
+const lead_ins: List<Text> = [
+  "",
+  "\u{feff}",
+  " \t",
+  "\u{a0}",
+  "Monday\n",
+  "04:00  a  mix rye\r\n",
+  "# notes\r",
+  "# notes\u{2028}",
+  "notes\n\u{feff}",
+]
+
+const typos: List<Text> = ["", "# later", "\ttop", "\u{a0}top", "\r\n"]
+
+test "--out leaves alone any file that has any line of a plan" (drawn: Underway, encoding: Encoding)
+    with scenarios {
+  var rng = random.new(drawn.seed)
+  with_tool(() => {
+    for line in plain_timeline.plan_text(drawn.to_plan()).lines() {
+      mistyped = "{line.cut(' ').0}{typos[rng.below(typos.size)]}"
+      lead_in = lead_ins[rng.below(lead_ins.size)]
+      expect_left_alone(
+        encode("{lead_in}{if rng.below(2) == 0 { line } else { mistyped }}", encoding)
+      )
+    }
+  })
+}
+
+test "--out replaces an old timeline, whatever its batches are named" with scenarios {
+  // In UTF-8 or UTF-16, the last two have the bytes of a line's end in them.
+  name = each("deck", "batch", "done", "now", "Å", "ਅ")
+  encoding = each(Encoding.all)
+  with_tool(() => {
+    posted = run_command("-", input: "{bakery}\nbatch {name} of rye mix 4:00").stdout
+    expect posted.contains("  {name}  done\n")
+    write_file("posted", encode(posted, encoding))
+    expect run_command("plan --out posted") == CommandResult {}
+    expect read_file_bytes("posted") is some(saved) and saved == morning_timeline
+  })
+}
+
+test "--out replaces a file in which no line begins with a plan's word" with scenarios {
+  contents = each("", "# deck top at 240", "decks 2", "Done", "all done", "Nothing left to bake.")
+  with_tool(() => {
+    write_file("posted", contents)
+    expect run_command("plan --out posted") == CommandResult {}
+    expect read_file_bytes("posted") is some(saved) and saved == morning_timeline
+  })
 }
 
 test "however any plan is given, --out leaves its file alone" (sample: Sample) with scenarios {
