@@ -26,6 +26,7 @@ None.
     its timeline is the one that's given.
 14. No batch is reported lost if the decks, carts and cooler room that the others leave free could
     get it to a load within tolerance.
+15. `--out` never replaces a file that holds any of a plan's lines.
 
 ## Other rules
 - The cooler comes before a push-back, since it keeps the mix time that the lead asked for. A mix is
@@ -66,8 +67,10 @@ None.
 - Times know nothing of time zones or of a change to summer time.
 - If `--minute` falls behind, as after the computer has slept, it prints the missed steps at once,
   with the times at which they were due.
-- `--out` refuses to overwrite a file that holds a valid plan, this day's or another's, or one that
-  it can't read to find out. It replaces any other file whole or not at all.
+- `--out` refuses to overwrite a file in which some line's first word is one that begins a plan's
+  line, or one that it can't read to find out. For this, any kind of line break ends a line, any
+  kind of space or a `#` ends a word, and the file needn't be all UTF-8. One that begins with
+  UTF-16's byte order mark is read as that too. It replaces any other file whole or not at all.
 
 When the plan says what has happened:
 - Recorded steps stand, even if they were early or late, and a batch's furthest step counts. Slack

@@ -19,6 +19,9 @@ its clock begins there instead and waits for the first step, so start it as soon
 typed. With `--out` as well, the whole timeline is saved first. A plan of `-` is read from standard
 input.
 
+`--out` replaces an old timeline, but refuses a file in which any line begins with one of a plan's
+words, such as `batch` or `mixed`, and leaves it as it was. That counts as a wrong option.
+
 It exits with 1 for a mistake in the plan, 2 for a wrong option or a plan that can't be read, and 3
 if the timeline can't be written.
 

@@ -75,10 +75,7 @@ fn run(options: Options, day: Plan) {
 
 // This goes by what the file holds, since a plan that comes through a pipe doesn't say where from.
 fn holds_plan(path: Path) -> Bool {
-  if io.stat(path)?.kind != :file { return false }
-  text = io.read_text(path) catch io.Error { reason: :not_utf8, .. } { return false }
-  _ = plan_file.parse(text) catch _ { return false }
-  true
+  io.stat(path)?.kind == :file and plan_file.has_plan_line(io.read(path))
 }
 
 fn report(exit_code: u8, message: Str) -> u8 {
