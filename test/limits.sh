@@ -30,3 +30,13 @@ END
 echo '100 batches done by 21:19+694510674: 96 cooled, 0 pushed back.' > expected
 tail -n 1 timeline | diff expected -
 sed 's/^cooler .*/& slack 1000000/' plan | "$PROGRAM" - | tail -n 1 | diff expected -
+
+# With no tolerance, a stay only suits a load in every 999,999th minute, and a bake is one minute
+# longer than that. So all but the first batch need a last turn, and take every second such load.
+awk 'BEGIN {
+  print "deck top at 1000000\ncarts 1000000\ncooler holds 1000000 slows 1000000\nnow 23:59+65535"
+  print "dough exact proof 1000000 tolerance 0 bake 1000000 at 1000000"
+  for (i = 0; i < 2000; i++) print "batch b" i " of exact mix 23:59+65535\nmixed b" i " at 23:59+65535"
+}' | "$PROGRAM" - > timeline
+echo '2,000 batches done by 00:01+2843311: 1999 cooled, 0 pushed back.' > expected
+tail -n 1 timeline | diff expected -
