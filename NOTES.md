@@ -1,7 +1,9 @@
 # Notes
 
 ## Open questions
-None.
+- **Should the tries be compared after their last turns?** They're compared before, as the ticket
+  says. So of two that lose as many, the earlier is kept, even if only the later one's losses could
+  be saved by a last turn. Keeping to a replanned timeline can still, rarely, lose a batch that way.
 
 ## Rules that must always hold
 1. A batch gets its deck and its cart together, or gets neither.
@@ -106,6 +108,7 @@ When the plan says what has happened:
   without `mixed` or a cooler; a load at the wrong temperature; two batches that aren't done on one
   deck or cart; and more batches still in the cooler than it holds. A done batch's other lines are
   checked too.
-- So are a `down` time more than 12 hours before `now`, and a `mixed`, `cooled` or `loaded` time more
-  than 12 hours before its batch's planned mix, even if the batch is done. The message names the
-  line with that time, wherever it stands, and suggests `+1`, even if the steps are out of order too.
+- So are a `down` time more than 12 hours before `now`, and a `mixed`, `cooled` or `loaded` time
+  more than 12 hours before its batch's planned mix, even if the batch is done. The message names
+  the line with that time, wherever it stands, and suggests `+1`, even if that batch's steps are out
+  of order too.

@@ -206,9 +206,10 @@ gets past those checks. That a real schedule never trips them is only tested.
 - That a floor that keeps to the morning's timeline is given the rest of it again. Generated days
   are replanned after each of their steps.
 - That a floor that keeps to a replanned timeline is told of no more losses when it replans again,
-  though the times may change. Generated days are followed up to their first move to the cooler. The
-  order that saved a batch may still not be found again once a batch is in the cooler, after more
-  than ten mixes, or after a mix in the same minute as one that was already recorded.
+  though the times may change. Generated days, whose doughs all have some tolerance, are followed up
+  to their first move to the cooler. It can still, rarely, lose a batch that the timeline saved: if
+  a last turn saved it, once a batch is in the cooler, after more than ten mixes, or after a mix in
+  the same minute as one that was already recorded.
 - That a whole schedule is the same with slack as without, apart from the times of its moves.
   Generated days are booked both ways and compared.
 - That the plan's order breaks a tie between batches, and which of two batches that are loaded in

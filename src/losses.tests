@@ -40,8 +40,8 @@ fn stage_at(booking: Booking, minute: Int) -> Stage {
   if minute >= booking.mix { :mixed(booking.mix) } else { :unmixed }
 }
 
-// This follows a timeline until its first move to the cooler. README.md says that after one, or
-// after more than ten mixes, the order that saved a batch may not be found again.
+// This follows a timeline until its first move to the cooler, on days that need no last turn.
+// README.md lists the cases in which the order that saved a batch may not be found again.
 test "a floor that keeps to a replanned timeline is told of no more losses" (seed: u32) {
   var rng = random.new(seed)
   for _ in 0..days_per_seed {
