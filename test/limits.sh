@@ -36,7 +36,8 @@ sed 's/^cooler .*/& slack 1000000/' plan | "$PROGRAM" - | tail -n 1 | diff expec
 awk 'BEGIN {
   print "deck top at 1000000\ncarts 1000000\ncooler holds 1000000 slows 1000000\nnow 23:59+65535"
   print "dough exact proof 1000000 tolerance 0 bake 1000000 at 1000000"
-  for (i = 0; i < 2000; i++) print "batch b" i " of exact mix 23:59+65535\nmixed b" i " at 23:59+65535"
+  for (i = 0; i < 2000; i++)
+    print "batch b" i " of exact mix 23:59+65535\nmixed b" i " at 23:59+65535"
 }' | "$PROGRAM" - > timeline
 echo '2,000 batches done by 00:01+2843311: 1999 cooled, 0 pushed back.' > expected
 tail -n 1 timeline | diff expected -
