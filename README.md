@@ -79,9 +79,11 @@ less proofed. In the morning above, two lines change:
     05:00  baguette-2  move to the cooler until 05:25
     05:25  baguette-2  load deck top (240°) with cart 1 from the cooler, proofed 66 min
 
-A move gets less slack, or none, if more would put it before the batch's mix or before `now`, leave
-the batch underproofed, or overfill the cooler. Slack changes no mix, load, deck or cart, nor which
-batches are cooled, pushed back or lost, and a recorded `cooled` time stands.
+Slack is given once every batch has its times, so it only uses room in the cooler that no batch
+needs. A move gets less slack, or none, if more would put it before the batch's mix or before `now`,
+leave the batch underproofed, or overfill the cooler. So a dough with a tolerance of 0 gets none. If
+two batches want the same room, the one that chose first gets all that it can, and the other has
+what's left.
 
 ## Replanning a day that's under way
 
@@ -106,13 +108,8 @@ then has only what's left to do:
     ...
     4 batches done by 07:20: 1 cooled, 0 pushed back, 1 lost.
 
-Dough that's mixed can wait or be cooled, but can't be pushed back, so it may be lost. If any is,
-the batches choose again with the mixed dough first, and then in up to ten more orders, in which the
-dough that was mixed last goes back to its usual turn. The earliest try that loses fewest is kept.
-Each batch that it lost then has a last turn, and takes the soonest load that it can reach with the
-decks, carts and room in the cooler that the others have left. Only a batch that has none is
-reported lost. Not every order is tried, so another order might still save it. A loss still exits
-with 0.
+Dough that's mixed can wait or be cooled, but can't be pushed back, so it may be lost. The program
+still exits with 0.
 
 A record that can't be true is a mistake in the plan. So is a time that looks to have lost its `+1`:
 - a `down` time more than 12 hours before `now`, so take out a `down` line that's as old as that
@@ -120,7 +117,26 @@ A record that can't be true is a mistake in the plan. So is a time that looks to
   the batch is done
 
 Exactly 12 hours is accepted. A `batch` or `now` line without its `+1` may go unnoticed, so check
-those yourself. NOTES.md has all the rules.
+those yourself.
+
+## Which batch goes first
+
+The batches choose their times one after another. Each takes its first chance, which is the soonest
+load after its proof for which those before it have left a deck and a cart. A mixed batch that can't
+be kept within its tolerance until then is lost, so the program may try several orders:
+
+1. In the usual order, the batch whose tolerance would run out first chooses first, going by the
+   plan's mix times. In any order, a tie goes to the batch that's first in the plan.
+2. If that loses any, the mixed and cooled batches choose before the rest, by when their tolerances
+   would run out from their recorded mixes.
+3. If that loses any too, up to ten more orders are tried. They're like the second, but the mixed
+   and cooled batches with the latest mix time go back to their usual turns among the unmixed ones,
+   then those with the latest two times do, and so on.
+
+The earliest try that loses fewest is kept. Only then does each batch that it lost have a last turn,
+in the same order. It takes the soonest load that it can reach within its tolerance, with the decks,
+carts and room in the cooler that the others have left, and counts as having chosen last. Only a
+batch that has no such load is reported lost. NOTES.md has the finer rules.
 
 ## What's proved, and what isn't
 
