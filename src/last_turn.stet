@@ -54,19 +54,6 @@ fn give_last_turns(day: Plan, tried: [Timing]) -> List<Timing> {
   timings
 }
 
-// Every batch has chosen, so no place in the cooler is held back.
-fn diary_of(day: Plan, timings: [Timing]) -> Diary {
-  proved require every timing in timings { follows_record(day, timing) }
-  claim result.counts(day, timings) and result.cooler_places == cooler_places(day)
-
-  var diary = Diary(day, day.cooler?.places else 0)
-  for done, timing in timings {
-    diary.enter(proof_only(day), timing, proof_only(timings[..done]))
-  }
-
-  diary
-}
-
 // Finds the soonest load that a lost batch can reach within its tolerance.
 fn Diary.find_last_turn(self, day: Plan, batch: Batch, others: ProofOnly<List<Timing>>) -> Timing? {
   proved require @counts(day, others) and @cooler_places == cooler_places(day)

@@ -1,0 +1,145 @@
+// Lets the batches choose their times in one order after another, and keeps the best try.
+part of schedule
+
+// How many orders may be tried after the second.
+const max_extra_tries = 10
+
+// The batch whose tolerance would run out first gets the first choice. If that loses any, the
+// batches try other orders, and the earliest try that loses fewest is kept.
+fn choose_times(day: Plan) -> List<Timing> {
+  claim is_what_is_left(day, result.map(timing => timing.batch))
+  claim is_sound(day, result)
+  claim losses(result) <= min(losses(try_order(day, 0)), losses(try_order(day, 1)))
+
+  spec tries = 2 + latest_mixes(day).size
+  claim any kept in 0..tries {
+    result == try_order(day, kept) and every other in 0..tries {
+      losses(result) + Int(other < kept) <= losses(try_order(day, other))
+    }
+  }
+
+  var best = try_order(day, 0)
+  spec var chosen = 0
+  for number in 1..2 + latest_mixes(day).size {
+    invariant 0 <= chosen < number and best == try_order(day, chosen)
+    invariant every other in 0..number {
+      losses(best) + Int(other < chosen) <= losses(try_order(day, other))
+    }
+
+    if count_lost(best) == 0 { break }
+    timings = try_order(day, number)
+    if count_lost(timings) < count_lost(best) {
+      best = timings
+      spec chosen = number
+    }
+  }
+
+  best
+}
+
+fn count_lost(timings: [Timing]) -> Int { timings.count(timing => timing.is_lost) }
+
+// The times at which the mixed and cooled batches were mixed, latest first, and ten at most.
+fn latest_mixes(day: Plan) -> List<Size> {
+  claim are_latest_mixes(day, result)
+
+  var mixes = day.batches.filter_map(batch => batch.proofing_since()).sorted()
+  prove every mix in mixes {
+    any batch in day.batches { recorded_mix(batch) == mix }
+  }
+
+  mixes.dedup()
+  latest = mixes.last_items(max_extra_tries).reversed()
+  prove every i, mix in mixes {
+    if i >= mixes.size - 10 { latest[mixes.size - 1 - i] == mix } else { mix < latest[9] }
+  }
+
+  latest
+}
+
+// Try 0 is in the usual order, and try 1 has all the mixed dough first. Each later try sends the
+// batches of one more mix time back among the unmixed ones, where they were before it was recorded.
+fn try_order(day: Plan, number: Size) -> List<Timing> {
+  claim every j in 0..result.size {
+    every i in 0..j {
+      may_choose_before(result[i].batch, result[j].batch, number, latest_mixes(day))
+    }
+  }
+
+  if number == 0 { return take_turns(day, usual_order(day)) }
+  take_turns(day, rescue_order(day, latest_mixes(day).first_items(number - 1)))
+}
+
+fn usual_order(day: Plan) -> List<Batch> {
+  claim is_what_is_left(day, result)
+  claim every j in 0..result.size {
+    every i in 0..j { deadline(result[i]) <= deadline(result[j]) }
+  }
+
+  day.batches.filter(batch => batch.stage is not :done).sorted_by(last_load)
+}
+
+// The last minute at which a batch can be loaded, if it's mixed on time and left to proof.
+fn last_load(batch: Batch) -> Int { batch.mix + batch.dough.proof + batch.dough.tolerance }
+
+// The mixed and cooled batches come first, apart from those that were mixed at one of `recent`.
+fn rescue_order(day: Plan, recent: [Size]) -> List<Batch> {
+  claim is_what_is_left(day, result)
+  claim every j in 0..result.size {
+    every i in 0..j { may_be_rescued_before(result[i], result[j], recent) }
+  }
+
+  day.batches
+    .filter(batch => batch.stage is not :done)
+    .sorted_by(batch => rescue_rank(batch, recent))
+}
+
+fn rescue_rank(batch: Batch, recent: [Size]) -> (Int, Int) {
+  if batch.proofing_since() is some(mix) and not recent.has(mix) {
+    (0, mix + batch.dough.proof + batch.dough.tolerance)
+  } else {
+    (1, last_load(batch))
+  }
+}
+
+// Each batch in `queue` makes the best of what's left by those before it.
+fn take_turns(day: Plan, queue: [Batch]) -> List<Timing> {
+  proved require is_what_is_left(day, queue)
+  claim result.map(timing => timing.batch) == queue
+  claim is_sound(day, result)
+
+  // However the cooler is reckoned, it never gets a batch into the oven sooner.
+  claim every timing in result {
+    if is_to_load(timing) { timing.load >= timing.mix + timing.batch.dough.proof }
+  }
+
+  in_cooler = day.batches.count(batch => batch.is_in_cooler())
+  var diary = Diary(day, (day.cooler?.places else 0) - in_cooler)
+  var timings = List<Timing>()
+  for turn, batch in queue {
+    invariant timings.map(timing => timing.batch) == queue[..turn]
+    invariant diary.counts(day, timings) and diary.cooler_places == open_places(day, timings)
+    invariant every timing in timings { follows_record(day, timing) }
+    invariant every timing in timings {
+      if is_to_load(timing) { is_well_timed(day, timing) }
+    }
+
+    invariant is_never_overbooked(day, timings)
+    invariant every minute: Int { count_cooling(timings, minute) <= open_places(day, timings) }
+    invariant every i, timing in timings { is_best_choice(day, timings[..i], timing) }
+
+    // The diary has counted this batch from the start. It only takes a turn to keep its place in
+    // the timeline.
+    if batch.stage is :loaded(load) {
+      timings.push(Timing { batch, mix: batch.mix, stay: none, load: load.minute })
+      continue
+    }
+
+    timing = diary.find_timing(day, batch, proof_only(timings))
+    diary.enter(proof_only(day), timing, proof_only(timings))
+    if batch.is_in_cooler() { diary.cooler_places += 1 }
+    timings.push(timing)
+  }
+
+  timings
+}
