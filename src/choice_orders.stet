@@ -4,33 +4,38 @@ part of schedule
 // How many orders may be tried after the second.
 const max_extra_tries = 10
 
-// The batch whose tolerance would run out first gets the first choice. If that loses any, the
-// batches try other orders, and the earliest try that loses fewest is kept.
+// An order in which the batches choose. In the usual one, the batch whose tolerance would run out
+// first goes first. A rescue puts the mixed dough ahead of the rest, apart from any that was mixed
+// at one of `recent`, which stays where it was before its mix was recorded.
+type ChoiceOrder = usual | rescue(recent: List<Size>)
+
+// Tries the orders until one loses no batch. The earliest try that loses fewest is kept.
 fn choose_times(day: Plan) -> List<Timing> {
   claim is_what_is_left(day, result.map(timing => timing.batch))
   claim is_sound(day, result)
-  claim losses(result) <= min(losses(try_order(day, 0)), losses(try_order(day, 1)))
+  claim losses(result) <= min(losses(try_order(day, :usual)), losses(try_order(day, :rescue([]))))
 
-  spec tries = 2 + latest_mixes(day).size
-  claim any kept in 0..tries {
-    result == try_order(day, kept) and every other in 0..tries {
-      losses(result) + Int(other < kept) <= losses(try_order(day, other))
+  spec all_orders = orders_to_try(day)
+  claim any kept in 0..all_orders.size {
+    result == try_order(day, all_orders[kept]) and every other in 0..all_orders.size {
+      losses(result) + Int(other < kept) <= losses(try_order(day, all_orders[other]))
     }
   }
 
-  var best = try_order(day, 0)
+  orders = orders_to_try(day)
+  var best = try_order(day, orders[0])
   spec var chosen = 0
-  for number in 1..2 + latest_mixes(day).size {
-    invariant 0 <= chosen < number and best == try_order(day, chosen)
-    invariant every other in 0..number {
-      losses(best) + Int(other < chosen) <= losses(try_order(day, other))
+  for next in 1..orders.size {
+    invariant 0 <= chosen < next and best == try_order(day, orders[chosen])
+    invariant every other in 0..next {
+      losses(best) + Int(other < chosen) <= losses(try_order(day, orders[other]))
     }
 
     if count_lost(best) == 0 { break }
-    timings = try_order(day, number)
+    timings = try_order(day, orders[next])
     if count_lost(timings) < count_lost(best) {
       best = timings
-      spec chosen = number
+      spec chosen = next
     }
   }
 
@@ -39,7 +44,20 @@ fn choose_times(day: Plan) -> List<Timing> {
 
 fn count_lost(timings: [Timing]) -> Int { timings.count(timing => timing.is_lost) }
 
-// The times at which the mixed and cooled batches were mixed, latest first, and ten at most.
+// The usual order, then a rescue of all the mixed dough, and then rescues that each leave out the
+// batches of one more mix time.
+fn orders_to_try(day: Plan) -> List<ChoiceOrder> {
+  spec mixes = latest_mixes(day)
+  claim result.size == 2 + mixes.size and result[0] == :usual
+  claim every i in 1..result.size { result[i] == :rescue(mixes[..i - 1]) }
+
+  latest = latest_mixes(day)
+  var orders: List<ChoiceOrder> = [:usual]
+  for count in 0..latest.size + 1 { orders.push(:rescue(copy latest[..count])) }
+  orders
+}
+
+// The times at which the mixed and cooled batches were mixed, latest first, one for each extra try.
 fn latest_mixes(day: Plan) -> List<Size> {
   claim are_latest_mixes(day, result)
 
@@ -51,23 +69,22 @@ fn latest_mixes(day: Plan) -> List<Size> {
   mixes.dedup()
   latest = mixes.last_items(max_extra_tries).reversed()
   prove every i, mix in mixes {
-    if i >= mixes.size - 10 { latest[mixes.size - 1 - i] == mix } else { mix < latest[9] }
+    age = mixes.size - 1 - i
+    if age < max_extra_tries { latest[age] == mix } else { mix < latest[max_extra_tries - 1] }
   }
 
   latest
 }
 
-// Try 0 is in the usual order, and try 1 has all the mixed dough first. Each later try sends the
-// batches of one more mix time back among the unmixed ones, where they were before it was recorded.
-fn try_order(day: Plan, number: Size) -> List<Timing> {
+fn try_order(day: Plan, order: ChoiceOrder) -> List<Timing> {
   claim every j in 0..result.size {
-    every i in 0..j {
-      may_choose_before(result[i].batch, result[j].batch, number, latest_mixes(day))
-    }
+    every i in 0..j { may_choose_before(result[i].batch, result[j].batch, order) }
   }
 
-  if number == 0 { return take_turns(day, usual_order(day)) }
-  take_turns(day, rescue_order(day, latest_mixes(day).first_items(number - 1)))
+  match order {
+    :usual => take_turns(day, usual_order(day))
+    :rescue(recent) => take_turns(day, rescue_order(day, recent))
+  }
 }
 
 fn usual_order(day: Plan) -> List<Batch> {
@@ -82,7 +99,6 @@ fn usual_order(day: Plan) -> List<Batch> {
 // The last minute at which a batch can be loaded, if it's mixed on time and left to proof.
 fn last_load(batch: Batch) -> Int { batch.mix + batch.dough.proof + batch.dough.tolerance }
 
-// The mixed and cooled batches come first, apart from those that were mixed at one of `recent`.
 fn rescue_order(day: Plan, recent: [Size]) -> List<Batch> {
   claim is_what_is_left(day, result)
   claim every j in 0..result.size {

@@ -323,10 +323,11 @@ spec fn may_be_rescued_before(a: Batch, b: Batch, recent: [Size]) -> Bool {
   }
 }
 
-// On the try with this number, `a` may choose before `b`.
-spec fn may_choose_before(a: Batch, b: Batch, number: Int, latest: [Size]) -> Bool {
-  if number <= 0 { return deadline(a) <= deadline(b) }
-  may_be_rescued_before(a, b, latest[..min(number - 1, latest.size)])
+spec fn may_choose_before(a: Batch, b: Batch, order: ChoiceOrder) -> Bool {
+  match order {
+    :usual => deadline(a) <= deadline(b)
+    :rescue(recent) => may_be_rescued_before(a, b, recent)
+  }
 }
 
 // It has each of the plan's batches once, apart from those that are done.
