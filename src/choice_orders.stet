@@ -129,12 +129,11 @@ fn take_turns(day: Plan, queue: [Batch]) -> List<Timing> {
     if is_to_load(timing) { timing.load >= timing.mix + timing.batch.dough.proof }
   }
 
-  in_cooler = day.batches.count(batch => batch.is_in_cooler())
-  var diary = Diary(day, (day.cooler?.places else 0) - in_cooler)
-  var timings = List<Timing>()
+  var diary = Diary(day), timings = List<Timing>()
+  diary.hold_back_places(day)
   for turn, batch in queue {
     invariant timings.map(timing => timing.batch) == queue[..turn]
-    invariant diary.counts(day, timings) and diary.cooler_places == open_places(day, timings)
+    invariant diary.counts(day, timings) and diary.open_places == open_places(day, timings)
     invariant every timing in timings { follows_record(day, timing) }
     invariant every timing in timings {
       if is_to_load(timing) { is_well_timed(day, timing) }
@@ -153,7 +152,7 @@ fn take_turns(day: Plan, queue: [Batch]) -> List<Timing> {
 
     timing = diary.find_timing(day, batch, proof_only(timings))
     diary.enter(proof_only(day), timing, proof_only(timings))
-    if batch.is_in_cooler() { diary.cooler_places += 1 }
+    diary.reopen_place_of(batch)
     timings.push(timing)
   }
 

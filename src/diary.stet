@@ -2,29 +2,28 @@
 // next one.
 part of schedule
 
-// How much is in use at each minute. The decks are counted by their temperature. A batch that's in
-// the cooler already may stay any length of time, so until it has chosen, its place is left out of
-// `cooler_places`.
-type Diary { decks: Map<Int, Occupancy>, carts: Occupancy, cooler: Occupancy, cooler_places: Int }
+// How much is in use at each minute. The decks are counted by their temperature. `open_places` is
+// how many of the cooler's places aren't held back.
+type Diary { decks: Map<Int, Occupancy>, carts: Occupancy, cooler: Occupancy, open_places: Int }
 
 // A deck or a cart that can't be had yet counts as in use from the start of the day.
-fn Diary.new(day: Plan, cooler_places: Int) -> Diary {
-  claim result.counts(day, []) and result.cooler_places == cooler_places
+fn Diary.new(day: Plan) -> Diary {
+  claim result.counts(day, []) and result.open_places == cooler_capacity(day)
 
   Diary {
     decks: busy_by_kind(deck_stock(day)),
     carts: busy_by_kind(cart_stock(day)).get(0) else Occupancy(),
     cooler: Occupancy(),
-    cooler_places,
+    open_places: day.cooler?.places else 0,
   }
 }
 
 // Every batch has chosen, so no place in the cooler is held back.
 fn diary_of(day: Plan, timings: [Timing]) -> Diary {
   proved require every timing in timings { follows_record(day, timing) }
-  claim result.counts(day, timings) and result.cooler_places == cooler_places(day)
+  claim result.counts(day, timings) and result.open_places == cooler_capacity(day)
 
-  var diary = Diary(day, day.cooler?.places else 0)
+  var diary = Diary(day)
   for done, timing in timings {
     diary.enter(proof_only(day), timing, proof_only(timings[..done]))
   }
@@ -51,9 +50,20 @@ fn busy_by_kind(stock: [Unit]) -> Map<Int, Occupancy> {
   busy
 }
 
+// A batch that's in the cooler already may stay any length of time, so its place is held back all
+// day until it has chosen.
+fn Diary.hold_back_places(edit self, day: Plan) {
+  @open_places -= day.batches.count(batch => batch.is_in_cooler())
+}
+
+// Once such a batch has chosen, either its stay has been entered or it's lost and needs no place.
+fn Diary.reopen_place_of(edit self, batch: Batch) {
+  if batch.is_in_cooler() { @open_places += 1 }
+}
+
 fn Diary.enter(edit self, day: ProofOnly<Plan>, timing: Timing, earlier: ProofOnly<List<Timing>>) {
   proved require @counts(day, earlier) and follows_record(day, timing)
-  claim @counts(day, earlier + [timing]) and @cooler_places == old @cooler_places
+  claim @counts(day, earlier + [timing]) and @open_places == old @open_places
 
   if timing.is_lost or timing.batch.stage is :loaded(_) { return }
   bake = Span { start: timing.load, end: timing.load + timing.batch.dough.bake }
@@ -65,7 +75,7 @@ fn Diary.enter(edit self, day: ProofOnly<Plan>, timing: Timing, earlier: ProofOn
 }
 
 fn Diary.find_timing(self, day: Plan, batch: Batch, earlier: ProofOnly<List<Timing>>) -> Timing {
-  proved require @counts(day, earlier) and @cooler_places == open_places(day, earlier)
+  proved require @counts(day, earlier) and @open_places == open_places(day, earlier)
   proved require day.batches.has(batch)
   claim result.batch == batch and follows_record(day, result)
   claim result.is_lost or is_well_timed(day, result)
@@ -190,8 +200,8 @@ fn Diary.keep(self, day: Plan, batch: Batch, mix: Int, load: Int) -> Timing? {
 
   slowdown = try day.cooler?.slowdown
   start = load - try proofing.shortest_stay(batch.dough, load - mix, slowdown)
-  if start < day.start() or @cooler_places <= 0 { return none }
-  if not @cooler.has_room(Span { start, end: load }, @cooler_places) { return none }
+  if start < day.start() or @open_places <= 0 { return none }
+  if not @cooler.has_room(Span { start, end: load }, @open_places) { return none }
   Timing { ..waiting, stay: Stay { start, slowdown } }
 }
 

@@ -27,11 +27,11 @@ fn give_last_turns(day: Plan, tried: [Timing]) -> List<Timing> {
   }
 
   var diary = diary_of(day, saved), timings = copy saved
-  for turn, first_try in lost {
+  for turn, lost_timing in lost {
     invariant timings.map(timing => timing.batch)
       == (saved + lost[..turn]).map(timing => timing.batch)
     invariant timings[..saved.size] == saved and takes_no_more(saved, timings)
-    invariant diary.counts(day, timings) and diary.cooler_places == cooler_places(day)
+    invariant diary.counts(day, timings) and diary.open_places == cooler_capacity(day)
     invariant is_workable(day, timings) and losses(timings) <= turn
     invariant every i in saved.size..timings.size {
       timings[i].is_lost or is_soonest_fit(day, timings[..i], timings[i])
@@ -41,9 +41,10 @@ fn give_last_turns(day: Plan, tried: [Timing]) -> List<Timing> {
       if timing.is_lost { is_beyond_saving(day, timings, timing.batch) }
     }
 
-    timing = diary.find_last_turn(day, first_try.batch, proof_only(timings)) else first_try
-    prove if first_try.batch.is_in_cooler() { is_beyond_saving(day, timings, first_try.batch) } by {
-      stays_beyond_saving(day, saved, timings, first_try.batch)
+    batch = lost_timing.batch
+    timing = diary.find_last_turn(day, batch, proof_only(timings)) else lost_timing
+    prove if batch.is_in_cooler() { is_beyond_saving(day, timings, batch) } by {
+      stays_beyond_saving(day, saved, timings, batch)
     }
 
     proof adding_a_turn(day, timings, timing)
@@ -56,7 +57,7 @@ fn give_last_turns(day: Plan, tried: [Timing]) -> List<Timing> {
 
 // Finds the soonest load that a lost batch can reach within its tolerance.
 fn Diary.find_last_turn(self, day: Plan, batch: Batch, others: ProofOnly<List<Timing>>) -> Timing? {
-  proved require @counts(day, others) and @cooler_places == cooler_places(day)
+  proved require @counts(day, others) and @open_places == cooler_capacity(day)
   proved require day.batches.has(batch)
   claim if result is some(timing) {
     timing.batch == batch and is_soonest_fit(day, others, timing)

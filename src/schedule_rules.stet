@@ -45,11 +45,11 @@ spec fn count_cooling(timings: [Timing], minute: Int) -> Int {
   timings.count(timing => is_cooling(timing, minute))
 }
 
-spec fn cooler_places(day: Plan) -> Int { day.cooler?.places else 0 }
+spec fn cooler_capacity(day: Plan) -> Int { day.cooler?.places else 0 }
 
 // The places in the cooler, less those of the batches that are in it and have yet to choose.
 spec fn open_places(day: Plan, earlier: [Timing]) -> Int {
-  cooler_places(day)
+  cooler_capacity(day)
     - day.batches.count(batch => batch.stage is :cooled(_, _))
     + earlier.count(timing => timing.batch.stage is :cooled(_, _))
 }
@@ -221,7 +221,7 @@ spec fn is_workable(day: Plan, timings: [Timing]) -> Bool {
       if is_to_load(timing) { is_well_timed(day, timing) }
     })
     and is_never_overbooked(day, timings)
-    and every minute: Int { count_cooling(timings, minute) <= cooler_places(day) }
+    and every minute: Int { count_cooling(timings, minute) <= cooler_capacity(day) }
 }
 
 // All that's claimed of a try, whichever order the batches chose in.
@@ -243,7 +243,7 @@ spec fn fits_among(day: Plan, others: [Timing], timing: Timing) -> Bool {
     })
     and every minute: Int {
       if is_cooling(timing, minute) and timing.batch.stage is not :cooled(_, _) {
-        count_cooling(others, minute) < cooler_places(day)
+        count_cooling(others, minute) < cooler_capacity(day)
       }
     }
 }
@@ -414,7 +414,7 @@ spec fn is_safely_timed(day: Plan, booking: Booking) -> Bool {
 // load is properly proofed, and the cooler is never overfull.
 spec fn is_safe(day: Plan, bookings: [Booking]) -> Bool {
   (every booking in bookings { is_safely_timed(day, booking) })
-    and every minute: Int { count_stays(bookings, minute) <= cooler_places(day) }
+    and every minute: Int { count_stays(bookings, minute) <= cooler_capacity(day) }
 }
 
 spec fn slack_of(day: Plan) -> Int { day.cooler?.slack else 0 }
@@ -448,7 +448,7 @@ spec fn has_all_it_can(day: Plan, earlier: [Booking], rest: [Booking], eased: Bo
   if called_move(eased) is some(start) {
     rest.first() is some(settled)
       and (is_ruled_out(day, settled, start - 1)
-        or count_stays(earlier, start - 1) + count_stays(rest, start - 1) >= cooler_places(day))
+        or count_stays(earlier, start - 1) + count_stays(rest, start - 1) >= cooler_capacity(day))
   }
 }
 
