@@ -12,7 +12,7 @@ type ChoiceOrder = usual | rescue(recent: List<Size>)
 // Tries the orders until one loses no batch. The earliest try that loses fewest is kept.
 fn choose_times(day: Plan) -> List<Timing> {
   claim is_what_is_left(day, result.map(timing => timing.batch))
-  claim is_sound(day, result)
+  claim chooses_best_within_limits(day, result)
   claim losses(result) <= min(losses(try_order(day, :usual)), losses(try_order(day, :rescue([]))))
 
   spec all_orders = orders_to_try(day)
@@ -122,7 +122,7 @@ fn rescue_rank(batch: Batch, recent: [Size]) -> (Int, Int) {
 fn take_turns(day: Plan, queue: [Batch]) -> List<Timing> {
   proved require is_what_is_left(day, queue)
   claim result.map(timing => timing.batch) == queue
-  claim is_sound(day, result)
+  claim chooses_best_within_limits(day, result)
 
   // However the cooler is reckoned, it never gets a batch into the oven sooner.
   claim every timing in result {
@@ -136,7 +136,7 @@ fn take_turns(day: Plan, queue: [Batch]) -> List<Timing> {
     invariant diary.counts(day, timings) and diary.open_places == open_places(day, timings)
     invariant every timing in timings { follows_record(day, timing) }
     invariant every timing in timings {
-      if is_to_load(timing) { is_well_timed(day, timing) }
+      if is_to_load(timing) { is_properly_proofed(day, timing) }
     }
 
     invariant is_never_overbooked(day, timings)

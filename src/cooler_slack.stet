@@ -5,8 +5,8 @@ part of schedule
 // This comes once all else is settled, so that no batch's slack takes the place that another needs.
 // The batches get theirs in the order that they chose.
 fn give_slack(day: Plan, bookings: [Booking]) -> List<Booking> {
-  proved require is_safe(day, bookings)
-  claim has_slack(day, bookings, result) and is_safe(day, result)
+  proved require keeps_records_proofs_and_cooler(day, bookings)
+  claim has_slack(day, bookings, result) and keeps_records_proofs_and_cooler(day, result)
 
   cooler = day.cooler else return bookings
   if cooler.slack == 0 { return bookings }
@@ -19,7 +19,7 @@ fn give_slack(day: Plan, bookings: [Booking]) -> List<Booking> {
     }
 
     invariant every minute: Int { in_cooler.at(minute) <= cooler.places }
-    invariant every done in eased { is_safely_timed(day, done) }
+    invariant every done in eased { keeps_record_and_proof(day, done) }
     invariant every i, done in eased {
       is_only_sooner(day, bookings[i], done)
         and has_all_it_can(day, eased[..i], bookings[i..], done)
@@ -48,8 +48,8 @@ fn stays_of(bookings: [Booking]) -> Occupancy {
 
 // Gives the booking as much slack as it can have, and counts the extra minutes in `in_cooler`.
 fn move_sooner(day: Plan, cooler: Cooler, booking: Booking, edit in_cooler: Occupancy) -> Booking {
-  proved require day.cooler == cooler and is_safely_timed(day, booking)
-  claim is_only_sooner(day, booking, result) and is_safely_timed(day, result)
+  proved require day.cooler == cooler and keeps_record_and_proof(day, booking)
+  claim is_only_sooner(day, booking, result) and keeps_record_and_proof(day, result)
   claim every minute: Int {
     in_cooler.at(minute) - (old in_cooler).at(minute)
       == Int(is_staying(result, minute)) - Int(is_staying(booking, minute))

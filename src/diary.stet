@@ -78,7 +78,7 @@ fn Diary.find_timing(self, day: Plan, batch: Batch, earlier: ProofOnly<List<Timi
   proved require @counts(day, earlier) and @open_places == open_places(day, earlier)
   proved require day.batches.has(batch)
   claim result.batch == batch and follows_record(day, result)
-  claim result.is_lost or is_well_timed(day, result)
+  claim result.is_lost or is_properly_proofed(day, result)
   claim is_first_chance(day, earlier, batch, result.load)
     and is_least_disturbed(day, earlier, result)
   claim every minute: Int {

@@ -4,8 +4,9 @@ part of schedule
 
 // The batches that `tried` saved keep their times and their order, and the rest come after them.
 fn give_last_turns(day: Plan, tried: [Timing]) -> List<Timing> {
-  proved require is_what_is_left(day, tried.map(timing => timing.batch)) and is_sound(day, tried)
-  claim is_what_is_left(day, result.map(timing => timing.batch)) and is_workable(day, result)
+  proved require is_what_is_left(day, tried.map(timing => timing.batch))
+    and chooses_best_within_limits(day, tried)
+  claim is_what_is_left(day, result.map(timing => timing.batch)) and keeps_all_limits(day, result)
   claim has_had_last_turns(day, tried, result) and losses(result) <= losses(tried)
   claim every timing in result {
     if timing.is_lost { is_beyond_saving(day, result, timing.batch) }
@@ -32,7 +33,7 @@ fn give_last_turns(day: Plan, tried: [Timing]) -> List<Timing> {
       == (saved + lost[..turn]).map(timing => timing.batch)
     invariant timings[..saved.size] == saved and takes_no_more(saved, timings)
     invariant diary.counts(day, timings) and diary.open_places == cooler_capacity(day)
-    invariant is_workable(day, timings) and losses(timings) <= turn
+    invariant keeps_all_limits(day, timings) and losses(timings) <= turn
     invariant every i in saved.size..timings.size {
       timings[i].is_lost or is_soonest_fit(day, timings[..i], timings[i])
     }

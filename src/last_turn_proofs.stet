@@ -43,13 +43,13 @@ proof fn cooled_stays_lost(day: Plan, earlier: [Timing], lost: Timing) {
 }
 
 proof fn adding_a_turn(day: Plan, timings: [Timing], next: Timing) {
-  require is_workable(day, timings) and follows_record(day, next)
+  require keeps_all_limits(day, timings) and follows_record(day, next)
   require every timing in timings + [next] {
     if timing.is_lost { is_beyond_saving(day, timings, timing.batch) }
   }
 
   require next.is_lost or (fits_among(day, timings, next) and next.batch.stage is :mixed(_))
-  claim is_workable(day, timings + [next]) and takes_no_more(timings, timings + [next])
+  claim keeps_all_limits(day, timings + [next]) and takes_no_more(timings, timings + [next])
   claim every timing in timings + [next] {
     if timing.is_lost { is_beyond_saving(day, timings + [next], timing.batch) }
   }

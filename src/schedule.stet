@@ -37,7 +37,8 @@ pub fn book_day(day: Plan) -> Schedule {
   spec chosen = give_last_turns(day, choose_times(day))
   spec settled = equip(day, chosen.filter(timing => not timing.is_lost))
   claim settled.map(timing_of) == chosen.filter(timing => not timing.is_lost)
-  claim has_slack(day, settled, result.bookings) and is_safe(day, result.bookings)
+  claim has_slack(day, settled, result.bookings)
+    and keeps_records_proofs_and_cooler(day, result.bookings)
   claim result.lost == chosen.filter(timing => timing.is_lost).map(timing => timing.batch)
   claim is_well_equipped(day, result.bookings)
 

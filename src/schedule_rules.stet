@@ -2,11 +2,17 @@
 // no helper with the code that they judge.
 part of schedule
 
+// ---- One batch's times ----
+
 spec fn now_of(day: Plan) -> Int { day.now else 0 }
 
 // The timeline calls for this batch to be loaded.
 spec fn is_to_load(timing: Timing) -> Bool {
   not timing.is_lost and timing.batch.stage is not :loaded(_)
+}
+
+spec fn timing_of(booking: Booking) -> Timing {
+  Timing { batch: booking.batch, mix: booking.mix, stay: booking.stay, load: booking.load }
 }
 
 // What's recorded stands. Nothing is called for before now, and no mix earlier than was asked.
@@ -22,7 +28,7 @@ spec fn follows_record(day: Plan, timing: Timing) -> Bool {
 }
 
 // The batch is neither underproofed nor overproofed at its load.
-spec fn is_well_timed(day: Plan, timing: Timing) -> Bool {
+spec fn is_properly_proofed(day: Plan, timing: Timing) -> Bool {
   dough = timing.batch.dough
   match timing.stay {
     none => dough.proof <= timing.load - timing.mix <= dough.proof + dough.tolerance
@@ -37,13 +43,7 @@ spec fn would_proof(timing: Timing, mix: Int, start: Int, slowdown: Int) -> Bool
   proofing.is_within_tolerance(timing.batch.dough, start - mix, timing.load - start, slowdown)
 }
 
-spec fn is_cooling(timing: Timing, minute: Int) -> Bool {
-  not timing.is_lost and timing.stay is some(stay) and stay.start <= minute < timing.load
-}
-
-spec fn count_cooling(timings: [Timing], minute: Int) -> Int {
-  timings.count(timing => is_cooling(timing, minute))
-}
+// ---- Room in the cooler ----
 
 spec fn cooler_capacity(day: Plan) -> Int { day.cooler?.places else 0 }
 
@@ -53,6 +53,22 @@ spec fn open_places(day: Plan, earlier: [Timing]) -> Int {
     - day.batches.count(batch => batch.stage is :cooled(_, _))
     + earlier.count(timing => timing.batch.stage is :cooled(_, _))
 }
+
+spec fn is_cooling(timing: Timing, minute: Int) -> Bool {
+  not timing.is_lost and timing.stay is some(stay) and stay.start <= minute < timing.load
+}
+
+spec fn count_cooling(timings: [Timing], minute: Int) -> Int {
+  timings.count(timing => is_cooling(timing, minute))
+}
+
+spec fn is_staying(booking: Booking, minute: Int) -> Bool { is_cooling(timing_of(booking), minute) }
+
+spec fn count_stays(bookings: [Booking], minute: Int) -> Int {
+  bookings.count(booking => is_staying(booking, minute))
+}
+
+// ---- Room in the oven ----
 
 spec fn is_baking(timing: Timing, minute: Int) -> Bool {
   is_to_load(timing) and timing.load <= minute < timing.load + timing.batch.dough.bake
@@ -129,6 +145,37 @@ spec fn is_never_overbooked(day: Plan, timings: [Timing]) -> Bool {
       decks_taken(day, timings, temperature, minute) <= count_decks_at(day, temperature)
     }
 }
+
+// ---- What every schedule keeps to ----
+
+// It has each of the plan's batches once, apart from those that are done.
+spec fn is_what_is_left(day: Plan, batches: [Batch]) -> Bool {
+  is_permutation(batches, day.batches.filter(batch => batch.stage is not :done))
+}
+
+// What's recorded of this batch stands, and any load that's called for is properly proofed.
+spec fn keeps_record_and_proof(day: Plan, booking: Booking) -> Bool {
+  timing = timing_of(booking)
+  follows_record(day, timing) and if is_to_load(timing) { is_properly_proofed(day, timing) }
+}
+
+// That holds for every batch, and the cooler is never overfull. This is all that slack could spoil.
+spec fn keeps_records_proofs_and_cooler(day: Plan, bookings: [Booking]) -> Bool {
+  (every booking in bookings { keeps_record_and_proof(day, booking) })
+    and every minute: Int { count_stays(bookings, minute) <= cooler_capacity(day) }
+}
+
+// The same holds of these timings, and there are enough decks and carts for them too.
+spec fn keeps_all_limits(day: Plan, timings: [Timing]) -> Bool {
+  (every timing in timings { follows_record(day, timing) })
+    and (every timing in timings {
+      if is_to_load(timing) { is_properly_proofed(day, timing) }
+    })
+    and is_never_overbooked(day, timings)
+    and every minute: Int { count_cooling(timings, minute) <= cooler_capacity(day) }
+}
+
+// ---- What a batch chooses on its turn ----
 
 // By this minute its proof can have reached its minimum, if it's mixed as soon as it may be.
 spec fn is_ready(day: Plan, batch: Batch, minute: Int) -> Bool {
@@ -214,74 +261,18 @@ spec fn is_best_choice(day: Plan, earlier: [Timing], timing: Timing) -> Bool {
       and is_least_disturbed(day, earlier, timing))
 }
 
-// The floor could keep to these times.
-spec fn is_workable(day: Plan, timings: [Timing]) -> Bool {
-  (every timing in timings { follows_record(day, timing) })
-    and (every timing in timings {
-      if is_to_load(timing) { is_well_timed(day, timing) }
-    })
-    and is_never_overbooked(day, timings)
-    and every minute: Int { count_cooling(timings, minute) <= cooler_capacity(day) }
-}
-
-// All that's claimed of a try, whichever order the batches chose in.
-spec fn is_sound(day: Plan, timings: [Timing]) -> Bool {
-  is_workable(day, timings)
+// All the limits are kept, and each batch made its best choice in its turn. This holds of every
+// try, but not after the last turns, which take later loads.
+spec fn chooses_best_within_limits(day: Plan, timings: [Timing]) -> Bool {
+  keeps_all_limits(day, timings)
     and every i, timing in timings { is_best_choice(day, timings[..i], timing) }
 }
 
-// These times get the batch to its load properly proofed, with only the decks, carts and room in
-// the cooler that the `others` have left. A batch that's in the cooler already needs no more room.
-spec fn fits_among(day: Plan, others: [Timing], timing: Timing) -> Bool {
-  is_to_load(timing)
-    and follows_record(day, timing)
-    and is_well_timed(day, timing)
-    and (every minute: Int {
-      if is_baking(timing, minute) {
-        not is_full(day, others, timing.batch.dough.temperature, minute)
-      }
-    })
-    and every minute: Int {
-      if is_cooling(timing, minute) and timing.batch.stage is not :cooled(_, _) {
-        count_cooling(others, minute) < cooler_capacity(day)
-      }
-    }
-}
-
-spec fn is_beyond_saving(day: Plan, others: [Timing], batch: Batch) -> Bool {
-  every timing: Timing {
-    if timing.batch == batch { not fits_among(day, others, timing) }
-  }
-}
-
-spec fn fits_no_sooner(day: Plan, others: [Timing], batch: Batch, load: Int) -> Bool {
-  every timing: Timing {
-    if timing.batch == batch and fits_among(day, others, timing) { timing.load >= load }
-  }
-}
-
-// No sooner load fits among the `others`, and any stay is no longer than it needs to be.
-spec fn is_soonest_fit(day: Plan, others: [Timing], timing: Timing) -> Bool {
-  fits_among(day, others, timing)
-    and fits_no_sooner(day, others, timing.batch, timing.load)
-    and is_kept(timing, timing.mix)
-}
-
-// Those that `tried` saved come first, as they were. Those that it lost follow in their order, and
-// each that's now saved has the soonest load that all those before it have left.
-spec fn has_had_last_turns(day: Plan, tried: [Timing], timings: [Timing]) -> Bool {
-  saved = tried.filter(timing => not timing.is_lost)
-  lost = tried.filter(timing => timing.is_lost)
-  timings.map(timing => timing.batch) == (saved + lost).map(timing => timing.batch)
-    and timings[..saved.size] == saved
-    and every i in saved.size..timings.size {
-      timings[i].is_lost or is_soonest_fit(day, timings[..i], timings[i])
-    }
-}
-
-spec fn deadline(batch: Batch) -> Int { batch.mix + batch.dough.proof + batch.dough.tolerance }
+// ---- The orders of choice ----
 
 spec fn losses(timings: [Timing]) -> Int { timings.count(timing => timing.is_lost) }
+
+spec fn deadline(batch: Batch) -> Int { batch.mix + batch.dough.proof + batch.dough.tolerance }
 
 spec fn recorded_mix(batch: Batch) -> Size? {
   if batch.stage is :mixed(mix) | :cooled(mix, _) { mix } else { none }
@@ -330,14 +321,58 @@ spec fn may_choose_before(a: Batch, b: Batch, order: ChoiceOrder) -> Bool {
   }
 }
 
-// It has each of the plan's batches once, apart from those that are done.
-spec fn is_what_is_left(day: Plan, batches: [Batch]) -> Bool {
-  is_permutation(batches, day.batches.filter(batch => batch.stage is not :done))
+// ---- Last turns ----
+
+// These times get the batch to its load properly proofed, with only the decks, carts and room in
+// the cooler that the `others` have left. A batch that's in the cooler already needs no more room.
+spec fn fits_among(day: Plan, others: [Timing], timing: Timing) -> Bool {
+  is_to_load(timing)
+    and follows_record(day, timing)
+    and is_properly_proofed(day, timing)
+    and (every minute: Int {
+      if is_baking(timing, minute) {
+        not is_full(day, others, timing.batch.dough.temperature, minute)
+      }
+    })
+    and every minute: Int {
+      if is_cooling(timing, minute) and timing.batch.stage is not :cooled(_, _) {
+        count_cooling(others, minute) < cooler_capacity(day)
+      }
+    }
 }
 
-spec fn timing_of(booking: Booking) -> Timing {
-  Timing { batch: booking.batch, mix: booking.mix, stay: booking.stay, load: booking.load }
+spec fn is_beyond_saving(day: Plan, others: [Timing], batch: Batch) -> Bool {
+  every timing: Timing {
+    if timing.batch == batch { not fits_among(day, others, timing) }
+  }
 }
+
+spec fn fits_no_sooner(day: Plan, others: [Timing], batch: Batch, load: Int) -> Bool {
+  every timing: Timing {
+    if timing.batch == batch and fits_among(day, others, timing) { timing.load >= load }
+  }
+}
+
+// No sooner load fits among the `others`, and any stay is no longer than it needs to be.
+spec fn is_soonest_fit(day: Plan, others: [Timing], timing: Timing) -> Bool {
+  fits_among(day, others, timing)
+    and fits_no_sooner(day, others, timing.batch, timing.load)
+    and is_kept(timing, timing.mix)
+}
+
+// Those that `tried` saved come first, as they were. Those that it lost follow in their order, and
+// each that's now saved has the soonest load that all those before it have left.
+spec fn has_had_last_turns(day: Plan, tried: [Timing], timings: [Timing]) -> Bool {
+  saved = tried.filter(timing => not timing.is_lost)
+  lost = tried.filter(timing => timing.is_lost)
+  timings.map(timing => timing.batch) == (saved + lost).map(timing => timing.batch)
+    and timings[..saved.size] == saved
+    and every i in saved.size..timings.size {
+      timings[i].is_lost or is_soonest_fit(day, timings[..i], timings[i])
+    }
+}
+
+// ---- Which deck and cart a batch gets ----
 
 // The bakery has this deck, it's set to the dough's temperature, and it's not out at the load.
 spec fn can_take(day: Plan, deck: Int, timing: Timing) -> Bool {
@@ -399,23 +434,7 @@ spec fn is_well_equipped(day: Plan, bookings: [Booking]) -> Bool {
     }
 }
 
-spec fn is_staying(booking: Booking, minute: Int) -> Bool { is_cooling(timing_of(booking), minute) }
-
-spec fn count_stays(bookings: [Booking], minute: Int) -> Int {
-  bookings.count(booking => is_staying(booking, minute))
-}
-
-spec fn is_safely_timed(day: Plan, booking: Booking) -> Bool {
-  timing = timing_of(booking)
-  follows_record(day, timing) and if is_to_load(timing) { is_well_timed(day, timing) }
-}
-
-// What slack must never spoil: the records stand, no step is before now or before its mix, each
-// load is properly proofed, and the cooler is never overfull.
-spec fn is_safe(day: Plan, bookings: [Booking]) -> Bool {
-  (every booking in bookings { is_safely_timed(day, booking) })
-    and every minute: Int { count_stays(bookings, minute) <= cooler_capacity(day) }
-}
+// ---- Slack ----
 
 spec fn slack_of(day: Plan) -> Int { day.cooler?.slack else 0 }
 
