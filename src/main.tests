@@ -6,19 +6,7 @@ import server/scenarios {
 }
 import ./plain_timeline
 import ./sample_plans { Sample, Underway }
-
-const morning_plan: [u8] = embed "../examples/morning.plan"
-const morning_timeline: [u8] = embed "../examples/morning.timeline"
-
-const bakery = """
-  deck top at 230
-  carts 1
-  dough rye proof 60 tolerance 10 bake 40 at 230
-  """
-
-fn with_tool(scene: fn()) {
-  scenarios.run(main, autostart: false, files: [("plan", morning_plan)], scene)
-}
+import ./tool_helpers { morning_plan, morning_timeline, rye_bakery, with_tool }
 
 test "a plan is read from a file or from standard input" with scenarios {
   expected = CommandResult { stdout: morning_timeline.utf8_lossy() }
@@ -40,7 +28,7 @@ test "any day's timeline is the one that's written out minute by minute" (sample
 
 test "names line up by their width on the screen" with scenarios {
   with_tool(() => {
-    plan = "{bakery}\nbatch 食パン of rye mix 4:00\nbatch b of rye mix 4:40"
+    plan = "{rye_bakery}\nbatch 食パン of rye mix 4:00\nbatch b of rye mix 4:40"
     expect run_command("-", input: plan).stdout
       .starts_with("04:00  食パン  mix rye\n04:40  b       mix rye\n")
   })
@@ -48,7 +36,7 @@ test "names line up by their width on the screen" with scenarios {
 
 test "a night shift runs past midnight, and its columns line up" with scenarios {
   with_tool(() => {
-    plan = "{bakery}\nbatch crème of rye mix 22:30\nbatch b of rye mix 00:15+1"
+    plan = "{rye_bakery}\nbatch crème of rye mix 22:30\nbatch b of rye mix 00:15+1"
     expect run_command("-", input: plan).stdout == """
       22:30    crème  mix rye
       23:30    crème  load deck top (230°) with cart 1, proofed 60 min
@@ -67,7 +55,7 @@ test "a night shift runs past midnight, and its columns line up" with scenarios 
 
 test "a day may have no batches" with scenarios {
   with_tool(() => {
-    expect run_command("-", input: bakery) == CommandResult { stdout: "No batches today.\n" }
+    expect run_command("-", input: rye_bakery) == CommandResult { stdout: "No batches today.\n" }
   })
 }
 
@@ -171,7 +159,7 @@ fn expect_left_alone(contents: [u8]) {
 test "--out doesn't overwrite part of a plan, or a plan with a typo" with scenarios {
   contents = each(
     "batch a of baguette mix 04:00\nbatch b of baguette mix 04:30\n",
-    "{bakery}\nbatch a of rey mix 04:00\n",
+    "{rye_bakery}\nbatch a of rey mix 04:00\n",
   )
   with_tool(() => expect_left_alone(contents))
 }
@@ -223,7 +211,7 @@ test "--out replaces an old timeline, whatever its batches are named" with scena
   name = each("deck", "batch", "done", "now", "Å", "ਅ")
   encoding = each(Encoding.all)
   with_tool(() => {
-    posted = run_command("-", input: "{bakery}\nbatch {name} of rye mix 4:00").stdout
+    posted = run_command("-", input: "{rye_bakery}\nbatch {name} of rye mix 4:00").stdout
     expect posted.contains("  {name}  done\n")
     write_file("posted", encode(posted, encoding))
     expect run_command("plan --out posted") == CommandResult {}

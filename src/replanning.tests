@@ -1,34 +1,14 @@
 // These tests replan days that are under way, with the real main on a simulated machine.
 import server/scenarios { CommandResult, read_file, run_command, start_command, wait, write_file }
-import ./main
 import ./plain_schedule
 import ./plain_timeline
 import ./sample_plans { Sample, Underway }
-
-const bakery = """
-  deck top at 240
-  deck low at 190
-  carts 2
-  cooler holds 1 slows 4
-  dough baguette proof 60 tolerance 10 bake 25 at 240
-  dough country proof 90 tolerance 20 bake 45 at 240
-  dough brioche proof 75 tolerance 15 bake 30 at 190
-  """
-
-fn with_tool(scene: fn()) { scenarios.run(main.main, autostart: false, scene) }
-
-// The plan's lines are separated by line ends or semicolons.
-fn expect_timeline(plan: Str, timeline: Str) {
-  with_tool(() => {
-    expect run_command("-", input: plan.replace(";", "\n"))
-      == CommandResult { stdout: "{timeline}\n" }
-  })
-}
+import ./tool_helpers { expect_timeline, morning_bakery, morning_plan, with_tool }
 
 test "a mix whose time has passed is done now, or just in time for its load" with scenarios {
   expect_timeline(
     """
-      {bakery}
+      {morning_bakery}
       batch early-baguette of baguette mix 03:00; done early-baguette
       batch a of baguette mix 04:00; batch b of baguette mix 04:59
       now 05:00
@@ -52,7 +32,7 @@ test "a mix whose time has passed is done now, or just in time for its load" wit
 test "a mix that's due just now may still be cooled" with scenarios {
   expect_timeline(
     """
-      {bakery}
+      {morning_bakery}
       batch a of baguette mix 05:00; batch b of baguette mix 05:00; now 05:00
       """,
     """
@@ -74,7 +54,7 @@ test "a mix that's due just now may still be cooled" with scenarios {
 test "a loaded batch keeps its deck and cart until its bake ends, or until now" with scenarios {
   expect_timeline(
     """
-      {bakery}
+      {morning_bakery}
       dough roll proof 5 tolerance 60 bake 10 at 190
       batch a of baguette mix 03:00; batch b of brioche mix 03:00; batch c of roll mix 05:00
       loaded a at 04:00 on top with cart 2; loaded b at 04:45 on low with cart 1
@@ -98,7 +78,7 @@ test "a loaded batch keeps its deck and cart until its bake ends, or until now" 
 test "late mixes, a finished bake and an overdue one" with scenarios {
   expect_timeline(
     """
-      {bakery}
+      {morning_bakery}
       batch early-baguette of baguette mix 03:00
       batch a of baguette mix 03:30; batch b of baguette mix 04:30
       batch c of baguette mix 04:40; batch d of brioche mix 03:30
@@ -128,7 +108,7 @@ test "late mixes, a finished bake and an overdue one" with scenarios {
 test "a batch that's past saving is lost" with scenarios {
   expect_timeline(
     """
-      {bakery}
+      {morning_bakery}
       batch a of baguette mix 04:00; batch b of baguette mix 04:00
       done a; mixed b at 04:00; now 05:11
       """,
@@ -143,8 +123,9 @@ test "a batch that's past saving is lost" with scenarios {
 test "the columns fit a loss, and losses come first" with scenarios {
   expect_timeline(
     """
-      {bakery}
-      batch a of baguette mix 21:00; batch last-one of baguette mix 22:00; batch b of country mix 22:00
+      {morning_bakery}
+      batch a of baguette mix 21:00; batch last-one of baguette mix 22:00
+      batch b of country mix 22:00
       now 23:59; loaded a at 23:00 on top with cart 1; mixed last-one at 22:00; mixed b at 22:20
       """,
     """
@@ -160,19 +141,10 @@ test "the columns fit a loss, and losses come first" with scenarios {
   )
 }
 
-const morning = """
-  {bakery}
-  batch baguette-1 of baguette mix 04:00
-  batch baguette-2 of baguette mix 04:00
-  batch baguette-3 of baguette mix 04:00
-  batch country-1 of country mix 04:30
-  batch brioche-1 of brioche mix 04:00
-  """
-
 test "a morning that has gone to plan carries on as it was posted" with scenarios {
   expect_timeline(
     """
-      {morning}
+      {morning_plan.utf8_lossy()}
       now 05:10
       mixed baguette-1 at 04:00; mixed baguette-2 at 04:00; mixed brioche-1 at 04:00
       mixed country-1 at 04:30; mixed baguette-3 at 04:50
@@ -202,7 +174,7 @@ test "a morning that has gone to plan carries on as it was posted" with scenario
 test "a failed deck loses the batch in the cooler, and another gets its place" with scenarios {
   expect_timeline(
     """
-      {morning}
+      {morning_plan.utf8_lossy()}
       now 05:10; down top until 05:40
       loaded baguette-1 at 05:00 on top with cart 1
       mixed baguette-2 at 04:00; cooled baguette-2 at 05:05
@@ -232,7 +204,7 @@ test "a failed deck loses the batch in the cooler, and another gets its place" w
 test "a batch that was cooled early finishes its proof there, past midnight" with scenarios {
   expect_timeline(
     """
-      {bakery}
+      {morning_bakery}
       batch a of baguette mix 22:30; batch b of brioche mix 22:50
       now 23:50; down low until 00:40+1; down top until 22:00
       mixed a at 22:40; cooled a at 23:33; mixed b at 23:20
@@ -252,7 +224,10 @@ test "a batch that was cooled early finishes its proof there, past midnight" wit
 
 test "a batch that has only just gone into the cooler is fetched from it" with scenarios {
   expect_timeline(
-    "{bakery}; batch a of baguette mix 04:00; mixed a at 04:00; cooled a at 05:05; now 05:05",
+    """
+      {morning_bakery}
+      batch a of baguette mix 04:00; mixed a at 04:00; cooled a at 05:05; now 05:05
+      """,
     """
       05:05  a  load deck top (240°) with cart 1 from the cooler, proofed 65 min
       05:30  a  unload deck top, release cart 1
@@ -274,7 +249,7 @@ test "a record that can't be true is a mistake in the plan" with scenarios {
       "line 11: a is mixed at 04:11 (line 11), but now is at 04:10 (line 10)",
     ),
   )
-  plan = "{bakery}\nbatch a of baguette mix 04:00\nbatch b of brioche mix 03:45\n{record}"
+  plan = "{morning_bakery}\nbatch a of baguette mix 04:00\nbatch b of brioche mix 03:45\n{record}"
   with_tool(() => {
     expect run_command("-", input: plan)
       == CommandResult { exit_code: 1, stderr: "sequencer: {complaint}\n" }
@@ -293,7 +268,7 @@ test "a time that lacks its +1 is a mistake in the plan" with scenarios {
     ),
   )
   with_tool(() => {
-    expect run_command("-", input: "{bakery}\n{lines}")
+    expect run_command("-", input: "{morning_bakery}\n{lines}")
       == CommandResult { exit_code: 1, stderr: "sequencer: {complaint}\n" }
   })
 }
@@ -301,7 +276,7 @@ test "a time that lacks its +1 is a mistake in the plan" with scenarios {
 test "a time that's just 12 hours early is believed" with scenarios {
   expect_timeline(
     """
-      {bakery}
+      {morning_bakery}
       dough sour proof 1500 tolerance 60 bake 45 at 240
       batch a of sour mix 14:00; now 02:30+1; mixed a at 02:00; down top until 14:30
       """,
@@ -402,7 +377,7 @@ test "the batches of the two latest mixes give way to save them all" with scenar
 test "a batch isn't lost beside a cooler that's about to be empty" with scenarios {
   expect_timeline(
     """
-      {bakery}
+      {morning_bakery}
       batch a of baguette mix 04:00; batch b of brioche mix 03:45
       now 05:03; down top until 05:20; mixed a at 04:00; mixed b at 03:45; cooled b at 05:00
       """,
@@ -423,7 +398,7 @@ test "a batch isn't lost beside a cooler that's about to be empty" with scenario
 test "nor when it chooses before the batch in the cooler in every order" with scenarios {
   expect_timeline(
     """
-      {bakery}
+      {morning_bakery}
       dough roll proof 55 tolerance 20 bake 30 at 190
       batch a of baguette mix 04:00; batch b of roll mix 04:05
       now 05:03; down top until 05:20; mixed a at 04:00; mixed b at 04:05; cooled b at 05:00
@@ -463,12 +438,12 @@ test "dough with no tolerance takes the next load that a stay gets it to exactly
 
 test "there may be nothing left to bake" with scenarios {
   batches = each("", "batch a of baguette mix 04:00; done a")
-  expect_timeline("{bakery}; now 05:00; {batches}", "Nothing left to bake.")
+  expect_timeline("{morning_bakery}; now 05:00; {batches}", "Nothing left to bake.")
 }
 
 test "--out saves the losses too, and doesn't overwrite a plan with records" with scenarios {
   with_tool(() => {
-    plan = "{bakery}\nbatch a of baguette mix 01:00\nmixed a at 01:00\nnow 05:00"
+    plan = "{morning_bakery}\nbatch a of baguette mix 01:00\nmixed a at 01:00\nnow 05:00"
     write_file("plan", plan)
     expect run_command("plan --out posted") == CommandResult {}
     expect read_file("posted")
@@ -480,7 +455,7 @@ test "--out saves the losses too, and doesn't overwrite a plan with records" wit
 test "--minute begins at now, and waits for the first step that's left" with scenarios {
   with_tool(() => {
     batches = "batch a of baguette mix 01:00\ndone a\nbatch b of baguette mix 05:15"
-    write_file("plan", "{bakery}\n{batches}\nnow 05:10")
+    write_file("plan", "{morning_bakery}\n{batches}\nnow 05:10")
     process = start_command("plan --minute 1s")
     wait(4900ms)
     expect process.stdout() == ""
@@ -493,7 +468,7 @@ test "--minute begins at now, and waits for the first step that's left" with sce
 
 test "--minute calls out a step that's due just now at once" with scenarios {
   with_tool(() => {
-    write_file("plan", "{bakery}\nbatch a of baguette mix 01:00\nnow 05:10")
+    write_file("plan", "{morning_bakery}\nbatch a of baguette mix 01:00\nnow 05:10")
     process = start_command("plan --minute 1m")
     wait(1s)
     expect process.stdout() == "05:10  a  mix baguette\n"
@@ -504,7 +479,7 @@ test "--minute calls out a step that's due just now at once" with scenarios {
 test "--minute begins with a loss, and counts the next step from it" with scenarios {
   with_tool(() => {
     batches = "batch a of baguette mix 01:00\nmixed a at 01:00\nbatch b of baguette mix 05:10"
-    write_file("plan", "{bakery}\n{batches}\nnow 05:00")
+    write_file("plan", "{morning_bakery}\n{batches}\nnow 05:00")
     process = start_command("plan --minute 1m")
     wait(9m + 59s)
     expect process.stdout() == "05:00  a  lost: can't be loaded before it overproofs\n"

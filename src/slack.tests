@@ -1,71 +1,25 @@
 // These tests give the cooler some slack, with the real main on a simulated machine.
-import server/scenarios { CommandResult, run_command }
-import ./main
+import server/scenarios { run_command }
+import ./tool_helpers { expect_timeline, morning_plan, morning_timeline, with_tool }
 
-fn with_tool(scene: fn()) { scenarios.run(main.main, autostart: false, scene) }
-
-fn expect_timeline(plan: Str, timeline: Str) {
-  with_tool(() => {
-    expect run_command("-", input: plan) == CommandResult { stdout: "{timeline}\n" }
-  })
-}
+const baguette_deck = """
+  deck top at 240
+  dough baguette proof 60 tolerance 10 bake 25 at 240
+  """
 
 test "a move comes sooner by the slack, and the load counts the longer stay" with scenarios {
-  expect_timeline(
-    """
-      # The bakery
-      deck top at 240
-      deck low at 190
-      carts 2
-      cooler holds 1 slows 4 slack 5
-
-      # Times are in minutes
-      dough baguette proof 60 tolerance 10 bake 25 at 240
-      dough country  proof 90 tolerance 20 bake 45 at 240
-      dough brioche  proof 75 tolerance 15 bake 30 at 190
-
-      batch baguette-1 of baguette mix 04:00
-      batch baguette-2 of baguette mix 04:00
-      batch baguette-3 of baguette mix 04:00
-      batch country-1  of country  mix 04:30
-      batch brioche-1  of brioche  mix 04:00
-      """,
-    """
-      04:00  baguette-3  don't mix yet: pushed back to 04:50
-      04:00  baguette-1  mix baguette
-      04:00  baguette-2  mix baguette
-      04:00  brioche-1   mix brioche
-      04:30  country-1   mix country
-      04:50  baguette-3  mix baguette
-      05:00  baguette-1  load deck top (240°) with cart 1, proofed 60 min
-      05:00  baguette-2  move to the cooler until 05:25
-      05:15  brioche-1   load deck low (190°) with cart 2, proofed 75 min
-      05:25  baguette-1  unload deck top, release cart 1
-      05:25  baguette-1  done
-      05:25  baguette-2  load deck top (240°) with cart 1 from the cooler, proofed 66 min
-      05:45  brioche-1   unload deck low, release cart 2
-      05:45  brioche-1   done
-      05:50  baguette-2  unload deck top, release cart 1
-      05:50  baguette-2  done
-      05:50  baguette-3  load deck top (240°) with cart 1, proofed 60 min
-      06:15  baguette-3  unload deck top, release cart 1
-      06:15  baguette-3  done
-      06:15  country-1   load deck top (240°) with cart 1, proofed 105 min
-      07:00  country-1   unload deck top, release cart 1
-      07:00  country-1   done
-
-      5 batches done by 07:00: 1 cooled, 1 pushed back.
-      """,
-  )
+  plan = morning_plan.utf8_lossy().replace("slows 4", "slows 4 slack 5")
+  timeline = morning_timeline.utf8_lossy()
+    .replace("05:05  baguette-2  move", "05:00  baguette-2  move")
+    .replace("from the cooler, proofed 70 min", "from the cooler, proofed 66 min")
+  expect timeline.bytes != morning_timeline
+  expect_timeline(plan, timeline.trim_end())
 }
 
 test "with a slack of 0, a move is at the last minute that saves the batch" with scenarios {
   expect_timeline(
     """
-      deck top at 240
-      carts 1
-      cooler holds 1 slows 4 slack 0
-      dough baguette proof 60 tolerance 10 bake 25 at 240
+      {baguette_deck}; carts 1; cooler holds 1 slows 4 slack 0
       batch a of baguette mix 04:00
       batch b of baguette mix 04:00
       """,
@@ -152,10 +106,7 @@ test "a move may be in the minute of its mix, but not before" with scenarios {
 test "slack may bring a move back before midnight" with scenarios {
   expect_timeline(
     """
-      deck top at 240
-      carts 1
-      cooler holds 1 slows 4 slack 6
-      dough baguette proof 60 tolerance 10 bake 25 at 240
+      {baguette_deck}; carts 1; cooler holds 1 slows 4 slack 6
       batch a of baguette mix 22:57
       batch b of baguette mix 22:57
       """,
@@ -178,10 +129,7 @@ test "slack may bring a move back before midnight" with scenarios {
 test "a day that's under way has slack too, but a recorded move stands" with scenarios {
   expect_timeline(
     """
-      deck top at 240
-      carts 2
-      cooler holds 2 slows 4 slack 5
-      dough baguette proof 60 tolerance 10 bake 25 at 240
+      {baguette_deck}; carts 2; cooler holds 2 slows 4 slack 5
       batch a of baguette mix 04:00
       batch b of baguette mix 04:00
       batch c of baguette mix 04:30
@@ -209,10 +157,9 @@ test "a day that's under way has slack too, but a recorded move stands" with sce
 
 test "a slack that isn't a whole number is a mistake in the plan" with scenarios {
   plan = """
-    deck top at 240
-    carts 1
+    {baguette_deck}
     cooler holds 1 slows 4 {each("slack 2.5", "slack")}
-    dough baguette proof 60 tolerance 10 bake 25 at 240
+    carts 1
     batch a of baguette mix 04:00
     batch b of baguette mix 04:00
     """
