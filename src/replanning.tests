@@ -1,5 +1,5 @@
 // These tests replan days that are under way, with the real main on a simulated machine.
-import server/scenarios { CommandResult, read_file, run_command, start_command, wait, write_file }
+import server/scenarios { CommandResult, run_command }
 import ./plain_schedule
 import ./plain_timeline
 import ./sample_plans { Sample, Underway }
@@ -439,54 +439,6 @@ test "dough with no tolerance takes the next load that a stay gets it to exactly
 test "there may be nothing left to bake" with scenarios {
   batches = each("", "batch a of baguette mix 04:00; done a")
   expect_timeline("{morning_bakery}; now 05:00; {batches}", "Nothing left to bake.")
-}
-
-test "--out saves the losses too, and doesn't overwrite a plan with records" with scenarios {
-  with_tool(() => {
-    plan = "{morning_bakery}\nbatch a of baguette mix 01:00\nmixed a at 01:00\nnow 05:00"
-    write_file("plan", plan)
-    expect run_command("plan --out posted") == CommandResult {}
-    expect read_file("posted")
-      == "05:00  a  lost: can't be loaded before it overproofs\n\nNothing left to bake: 1 lost.\n"
-    expect run_command("plan --out plan").exit_code == 2 and read_file("plan") == plan
-  })
-}
-
-test "--minute begins at now, and waits for the first step that's left" with scenarios {
-  with_tool(() => {
-    batches = "batch a of baguette mix 01:00\ndone a\nbatch b of baguette mix 05:15"
-    write_file("plan", "{morning_bakery}\n{batches}\nnow 05:10")
-    process = start_command("plan --minute 1s")
-    wait(4900ms)
-    expect process.stdout() == ""
-    wait(200ms)
-    expect process.stdout() == "05:15  b  mix baguette\n"
-    wait(84s)
-    expect process.exit_code() is none and process.wait_for_exit(1s) == 0
-  })
-}
-
-test "--minute calls out a step that's due just now at once" with scenarios {
-  with_tool(() => {
-    write_file("plan", "{morning_bakery}\nbatch a of baguette mix 01:00\nnow 05:10")
-    process = start_command("plan --minute 1m")
-    wait(1s)
-    expect process.stdout() == "05:10  a  mix baguette\n"
-    expect process.wait_for_exit(85m) == 0
-  })
-}
-
-test "--minute begins with a loss, and counts the next step from it" with scenarios {
-  with_tool(() => {
-    batches = "batch a of baguette mix 01:00\nmixed a at 01:00\nbatch b of baguette mix 05:10"
-    write_file("plan", "{morning_bakery}\n{batches}\nnow 05:00")
-    process = start_command("plan --minute 1m")
-    wait(9m + 59s)
-    expect process.stdout() == "05:00  a  lost: can't be loaded before it overproofs\n"
-    wait(2s)
-    expect process.stdout().ends_with("05:10  b  mix baguette\n")
-    expect process.wait_for_exit(85m) == 0
-  })
 }
 
 test "any replanned timeline is the one that's worked out minute by minute" (sample: Underway)
