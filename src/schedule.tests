@@ -1,25 +1,7 @@
-import ./day_time
+// The tests of slack are in slack.tests, and those of the orders that save a batch in losses.tests.
+import ./booking_summary { mixed_rye, one_deck, summary }
 import ./plain_schedule
-import ./plan_file
 import ./sample_plans { Sample, Underway }
-
-const doughs = """
-  dough rye proof 60 tolerance 10 bake 40 at 230
-  dough bun proof 60 tolerance 45 bake 20 at 230
-  dough pie proof 60 tolerance 0 bake 30 at 180
-  """
-
-// Books a plan that uses `doughs`, and whose lines are separated by semicolons.
-fn summary(lines: Str) -> List<Text> {
-  booked = book_day(plan_file.parse("{doughs}\n{lines.replace(";", "\n")}"))
-  booked.lost.map(batch => "{batch.name} lost") + booked.bookings.map(booking => {
-    times = "{day_time.format(booking.mix)}-{day_time.format(booking.load)}"
-    cooled = booking.stay.map(stay => " cooled from {day_time.format(stay.start)}") else ""
-    "{booking.batch.name} {times} deck {booking.deck} cart {booking.cart}{cooled}"
-  })
-}
-
-const one_deck = "deck top at 230; carts 2"
 
 test "a batch waits to the last minute of its tolerance, and is pushed back after that" {
   expect summary("{one_deck}; batch a of rye mix 4:00; batch b of rye mix 4:30")
@@ -96,8 +78,6 @@ test "a deck that's down with a batch in it is only one deck short" {
     """)
     == ["b 05:00-05:05 deck 1 cart 1", "a 04:00-05:00 deck 0 cart 0"]
 }
-
-const mixed_rye = "{one_deck}; batch a of rye mix 4:30; mixed a at 4:00"
 
 test "a mixed batch proofs from its recorded time, and is lost once its tolerance has run out" {
   expect summary("{mixed_rye}; now 4:00") == ["a 04:00-05:00 deck 0 cart 0"]
@@ -206,19 +186,6 @@ test "an unmixed batch with no tolerance is pushed back, and doesn't take a late
     == ["a 04:01-05:01 deck 0 cart 0"]
 }
 
-test "a move that a last turn calls for has its slack" {
-  expect summary("""
-    {one_deck}; deck low at 180; cooler holds 1 slows 4 slack 5; now 4:30; down top until 5:40
-    dough roll proof 20 tolerance 60 bake 9 at 180
-    batch a of rye mix 4:00; mixed a at 4:00
-    batch b of roll mix 4:05; mixed b at 4:05; cooled b at 4:30
-    """)
-    == [
-      "b 04:05-04:30 deck 1 cart 0 cooled from 04:30",
-      "a 04:00-05:40 deck 0 cart 0 cooled from 04:55",
-    ]
-}
-
 // a is only saved if c chooses among the unmixed batches. Each pie has a deck of its own, and was
 // mixed at one of these minutes past five, which are all later than c's mix.
 fn losses_with_later_mixes(minutes: [Int], extra: Str = "") -> Int {
@@ -281,90 +248,6 @@ test "the cooler takes a batch if it has room in every minute, whoever comes and
       "e 05:30-07:20 deck 0 cart 0 cooled from 07:06",
       "f 05:30-07:50 deck 0 cart 0 cooled from 06:56",
     ]
-}
-
-const two_ryes = "{one_deck}; batch a of rye mix 4:00; batch b of rye mix 4:00"
-
-test "slack never leaves a batch underproofed" {
-  // 46 minutes outside and 54 inside would make 59 and a half.
-  slack = each(13, 14, 1_000_000)
-  expect summary("{two_ryes}; cooler holds 1 slows 4 slack {slack}")[1]
-    == "b 04:00-05:40 deck 0 cart 0 cooled from 04:47"
-}
-
-test "a dough with no tolerance gets no slack" {
-  expect summary("""
-    deck low at 180; carts 1; cooler holds 1 slows 4 slack 5
-    batch a of pie mix 4:00; batch b of pie mix 4:00
-    """)[1]
-    == "b 04:00-05:30 deck 0 cart 0 cooled from 04:50"
-}
-
-test "slack doesn't call for a move before now" {
-  rest = "{mixed_rye}; cooler holds 1 slows 4 slack 5; down top until 5:40"
-  expect summary("{rest}; now 4:58") == ["a 04:00-05:40 deck 0 cart 0 cooled from 04:58"]
-  expect summary("{rest}; now 5:00") == ["a 04:00-05:40 deck 0 cart 0 cooled from 05:00"]
-  expect summary("{rest}; now 5:01") == ["a lost"]
-}
-
-test "a move waits for the cooler's place, whether the stay before it is recorded or not" {
-  rest = "{two_ryes}; cooler holds 1 slows 4 slack 5; batch c of rye mix 4:42"
-  record = each("", "now 5:00; mixed a at 4:00; mixed b at 4:00; mixed c at 4:42; cooled b at 4:55")
-  expect summary("{rest}; {record}")[1..] == [
-    "b 04:00-05:40 deck 0 cart 0 cooled from 04:55",
-    "c 04:42-06:20 deck 0 cart 0 cooled from 05:40",
-  ]
-}
-
-// c chooses last, but its stay ends in the minutes that b would like as slack.
-test "one batch's slack never takes the place that saves another" {
-  expect summary("""
-    deck top at 230; deck low at 180; carts 2; cooler holds 1 slows 4 slack 5
-    dough quick proof 30 tolerance 10 bake 10 at 180
-    now 4:00; down top until 5:12; down low until 5:08
-    batch b of rye mix 4:00; batch c of quick mix 4:31; mixed c at 4:00
-    """)
-    == [
-      "b 04:00-05:12 deck 0 cart 1 cooled from 05:08",
-      "c 04:00-05:08 deck 1 cart 0 cooled from 04:25",
-    ]
-}
-
-// Until x leaves at 05:00, there's one place for a and b.
-test "of two batches that want the same room as slack, the one that chose first has it" {
-  expect summary("""
-    deck top at 230; deck mid at 230; deck low at 180; carts 3; cooler holds 2 slows 4 slack 10
-    now 4:00; down top until 5:20; down mid until 5:40
-    batch x of pie mix 3:00; mixed x at 3:15; cooled x at 4:00
-    batch a of rye mix 4:00; batch b of rye mix 4:01
-    """)[1..]
-    == [
-      "a 04:00-05:20 deck 0 cart 1 cooled from 04:56",
-      "b 04:01-05:40 deck 1 cart 0 cooled from 05:00",
-    ]
-}
-
-// Only the start of a stay that's called for may differ, and by no more than the slack.
-fn expect_only_sooner_moves(day: Plan) {
-  cooler = day.cooler else return
-  strict = book_day(Plan { ..day, cooler: Cooler { ..cooler, slack: 0 } })
-  eased = book_day(day)
-  expect eased.lost == strict.lost and eased.bookings.size == strict.bookings.size
-  for i, booking in eased.bookings {
-    before = strict.bookings[i]
-    expect Booking { ..booking, stay: before.stay } == before
-    expect (booking.stay is none) == (before.stay is none)
-    sooner_by = (before.stay?.start else 0) - (booking.stay?.start else 0)
-    expect 0 <= sooner_by <= if booking.batch.is_in_cooler() { 0 } else { cooler.slack }
-  }
-}
-
-test "slack changes nothing in a day but the times of its moves" (sample: Sample) {
-  expect_only_sooner_moves(sample.to_plan())
-}
-
-test "nor in a day that's under way" (sample: Underway) {
-  expect_only_sooner_moves(sample.to_plan())
 }
 
 test "any day is booked as trying every minute books it" (sample: Sample) {

@@ -1,5 +1,9 @@
-// These tests give the cooler some slack, with the real main on a simulated machine.
+// These tests give the cooler some slack.
 import server/scenarios { run_command }
+import ./booking_summary { mixed_rye, one_deck, summary }
+import ./plan { Cooler, Plan }
+import ./sample_plans { Sample, Underway }
+import ./schedule { Booking }
 import ./tool_helpers { expect_timeline, morning_plan, morning_timeline, with_tool }
 
 const baguette_deck = """
@@ -169,4 +173,101 @@ test "a slack that isn't a whole number is a mistake in the plan" with scenarios
     expect refusal.exit_code == 1 and refusal.stdout == ""
     expect refusal.stderr.starts_with("sequencer: line 3: ")
   })
+}
+
+const two_ryes = "{one_deck}; batch a of rye mix 4:00; batch b of rye mix 4:00"
+
+test "slack never leaves a batch underproofed" {
+  // 46 minutes outside and 54 inside would make 59 and a half.
+  slack = each(13, 14, 1_000_000)
+  expect summary("{two_ryes}; cooler holds 1 slows 4 slack {slack}")[1]
+    == "b 04:00-05:40 deck 0 cart 0 cooled from 04:47"
+}
+
+test "a dough with no tolerance gets no slack" {
+  expect summary("""
+    deck low at 180; carts 1; cooler holds 1 slows 4 slack 5
+    batch a of pie mix 4:00; batch b of pie mix 4:00
+    """)[1]
+    == "b 04:00-05:30 deck 0 cart 0 cooled from 04:50"
+}
+
+test "slack doesn't call for a move before now" {
+  rest = "{mixed_rye}; cooler holds 1 slows 4 slack 5; down top until 5:40"
+  expect summary("{rest}; now 4:58") == ["a 04:00-05:40 deck 0 cart 0 cooled from 04:58"]
+  expect summary("{rest}; now 5:00") == ["a 04:00-05:40 deck 0 cart 0 cooled from 05:00"]
+  expect summary("{rest}; now 5:01") == ["a lost"]
+}
+
+test "a move waits for the cooler's place, whether the stay before it is recorded or not" {
+  rest = "{two_ryes}; cooler holds 1 slows 4 slack 5; batch c of rye mix 4:42"
+  record = each("", "now 5:00; mixed a at 4:00; mixed b at 4:00; mixed c at 4:42; cooled b at 4:55")
+  expect summary("{rest}; {record}")[1..] == [
+    "b 04:00-05:40 deck 0 cart 0 cooled from 04:55",
+    "c 04:42-06:20 deck 0 cart 0 cooled from 05:40",
+  ]
+}
+
+// c chooses last, but its stay ends in the minutes that b would like as slack.
+test "one batch's slack never takes the place that saves another" {
+  expect summary("""
+    deck top at 230; deck low at 180; carts 2; cooler holds 1 slows 4 slack 5
+    dough quick proof 30 tolerance 10 bake 10 at 180
+    now 4:00; down top until 5:12; down low until 5:08
+    batch b of rye mix 4:00; batch c of quick mix 4:31; mixed c at 4:00
+    """)
+    == [
+      "b 04:00-05:12 deck 0 cart 1 cooled from 05:08",
+      "c 04:00-05:08 deck 1 cart 0 cooled from 04:25",
+    ]
+}
+
+// Until x leaves at 05:00, there's one place for a and b.
+test "of two batches that want the same room as slack, the one that chose first has it" {
+  expect summary("""
+    deck top at 230; deck mid at 230; deck low at 180; carts 3; cooler holds 2 slows 4 slack 10
+    now 4:00; down top until 5:20; down mid until 5:40
+    batch x of pie mix 3:00; mixed x at 3:15; cooled x at 4:00
+    batch a of rye mix 4:00; batch b of rye mix 4:01
+    """)[1..]
+    == [
+      "a 04:00-05:20 deck 0 cart 1 cooled from 04:56",
+      "b 04:01-05:40 deck 1 cart 0 cooled from 05:00",
+    ]
+}
+
+test "a move that a last turn calls for has its slack" {
+  expect summary("""
+    {one_deck}; deck low at 180; cooler holds 1 slows 4 slack 5; now 4:30; down top until 5:40
+    dough roll proof 20 tolerance 60 bake 9 at 180
+    batch a of rye mix 4:00; mixed a at 4:00
+    batch b of roll mix 4:05; mixed b at 4:05; cooled b at 4:30
+    """)
+    == [
+      "b 04:05-04:30 deck 1 cart 0 cooled from 04:30",
+      "a 04:00-05:40 deck 0 cart 0 cooled from 04:55",
+    ]
+}
+
+// Only the start of a stay that's called for may differ, and by no more than the slack.
+fn expect_only_sooner_moves(day: Plan) {
+  cooler = day.cooler else return
+  strict = schedule.book_day(Plan { ..day, cooler: Cooler { ..cooler, slack: 0 } })
+  eased = schedule.book_day(day)
+  expect eased.lost == strict.lost and eased.bookings.size == strict.bookings.size
+  for i, booking in eased.bookings {
+    before = strict.bookings[i]
+    expect Booking { ..booking, stay: before.stay } == before
+    expect (booking.stay is none) == (before.stay is none)
+    sooner_by = (before.stay?.start else 0) - (booking.stay?.start else 0)
+    expect 0 <= sooner_by <= if booking.batch.is_in_cooler() { 0 } else { cooler.slack }
+  }
+}
+
+test "slack changes nothing in a day but the times of its moves" (sample: Sample) {
+  expect_only_sooner_moves(sample.to_plan())
+}
+
+test "nor in a day that's under way" (sample: Underway) {
+  expect_only_sooner_moves(sample.to_plan())
 }
