@@ -290,152 +290,6 @@ test "a time that's just 12 hours early is believed" with scenarios {
   )
 }
 
-test "an unmixed batch gives way to save one that's mixed" with scenarios {
-  expect_timeline(
-    """
-      deck top at 240; carts 1
-      dough baguette proof 60 tolerance 10 bake 25 at 240
-      dough country proof 90 tolerance 20 bake 45 at 240
-      batch stick of baguette mix 04:00; batch loaf of country mix 04:00
-      now 04:28; mixed loaf at 04:00
-      """,
-    """
-      04:28  stick  don't mix yet: pushed back to 05:15
-      05:15  stick  mix baguette
-      05:30  loaf   load deck top (240°) with cart 1, proofed 90 min
-      06:15  loaf   unload deck top, release cart 1
-      06:15  loaf   done
-      06:15  stick  load deck top (240°) with cart 1, proofed 60 min
-      06:40  stick  unload deck top, release cart 1
-      06:40  stick  done
-
-      2 batches done by 06:40: 0 cooled, 1 pushed back.
-      """,
-  )
-}
-
-const one_deck_bakery = """
-  deck top at 240; carts 1; cooler holds 1 slows 4
-  dough baguette proof 60 tolerance 10 bake 25 at 240
-  dough country proof 90 tolerance 20 bake 45 at 240
-  dough brioche proof 75 tolerance 15 bake 30 at 240
-  """
-
-test "mixing a batch as a replanned timeline said doesn't lose another" with scenarios {
-  expect_timeline(
-    """
-      {one_deck_bakery}
-      batch a of country mix 04:55; batch b of brioche mix 04:50; batch c of baguette mix 05:15
-      now 05:15; mixed a at 04:55; mixed b at 04:55; mixed c at 05:15
-      """,
-    """
-      06:05  c  move to the cooler until 07:25
-      06:10  b  load deck top (240°) with cart 1, proofed 75 min
-      06:40  b  unload deck top, release cart 1
-      06:40  b  done
-      06:40  a  load deck top (240°) with cart 1, proofed 105 min
-      07:25  a  unload deck top, release cart 1
-      07:25  a  done
-      07:25  c  load deck top (240°) with cart 1 from the cooler, proofed 70 min
-      07:50  c  unload deck top, release cart 1
-      07:50  c  done
-
-      3 batches done by 07:50: 1 cooled, 0 pushed back.
-      """,
-  )
-}
-
-test "the batches of the two latest mixes give way to save them all" with scenarios {
-  expect_timeline(
-    """
-      {one_deck_bakery}
-      batch a of country mix 05:10; batch b of baguette mix 05:05
-      batch c of brioche mix 05:00; batch d of baguette mix 05:00
-      now 05:15; mixed a at 05:15; mixed b at 05:10; mixed c at 05:00; mixed d at 05:00
-      """,
-    """
-      06:00  d  load deck top (240°) with cart 1, proofed 60 min
-      06:08  b  move to the cooler until 06:55
-      06:25  d  unload deck top, release cart 1
-      06:25  d  done
-      06:25  c  load deck top (240°) with cart 1, proofed 85 min
-      06:55  c  unload deck top, release cart 1
-      06:55  c  done
-      06:55  b  load deck top (240°) with cart 1 from the cooler, proofed 69 min
-      07:00  a  move to the cooler until 07:20
-      07:20  b  unload deck top, release cart 1
-      07:20  b  done
-      07:20  a  load deck top (240°) with cart 1 from the cooler, proofed 110 min
-      08:05  a  unload deck top, release cart 1
-      08:05  a  done
-
-      4 batches done by 08:05: 2 cooled, 0 pushed back.
-      """,
-  )
-}
-
-test "a batch isn't lost beside a cooler that's about to be empty" with scenarios {
-  expect_timeline(
-    """
-      {morning_bakery}
-      batch a of baguette mix 04:00; batch b of brioche mix 03:45
-      now 05:03; down top until 05:20; mixed a at 04:00; mixed b at 03:45; cooled b at 05:00
-      """,
-    """
-      05:03  b  load deck low (190°) with cart 1 from the cooler, proofed 75 min
-      05:06  a  move to the cooler until 05:20
-      05:20  a  load deck top (240°) with cart 2 from the cooler, proofed 69 min
-      05:33  b  unload deck low, release cart 1
-      05:33  b  done
-      05:45  a  unload deck top, release cart 2
-      05:45  a  done
-
-      2 batches done by 05:45: 1 cooled, 0 pushed back.
-      """,
-  )
-}
-
-test "nor when it chooses before the batch in the cooler in every order" with scenarios {
-  expect_timeline(
-    """
-      {morning_bakery}
-      dough roll proof 55 tolerance 20 bake 30 at 190
-      batch a of baguette mix 04:00; batch b of roll mix 04:05
-      now 05:03; down top until 05:20; mixed a at 04:00; mixed b at 04:05; cooled b at 05:00
-      """,
-    """
-      05:03  b  load deck low (190°) with cart 1 from the cooler, proofed 55 min
-      05:06  a  move to the cooler until 05:20
-      05:20  a  load deck top (240°) with cart 2 from the cooler, proofed 69 min
-      05:33  b  unload deck low, release cart 1
-      05:33  b  done
-      05:45  a  unload deck top, release cart 2
-      05:45  a  done
-
-      2 batches done by 05:45: 1 cooled, 0 pushed back.
-      """,
-  )
-}
-
-test "dough with no tolerance takes the next load that a stay gets it to exactly" with scenarios {
-  expect_timeline(
-    """
-      deck top at 240; carts 1; cooler holds 1 slows 4
-      dough baguette proof 60 tolerance 0 bake 25 at 240
-      batch a of baguette mix 04:00
-      now 04:30; mixed a at 04:00; down top until {each("05:01", "05:02", "05:03")}
-      """,
-    """
-      04:59  a  move to the cooler until 05:03
-      05:03  a  load deck top (240°) with cart 1 from the cooler, proofed 60 min
-      05:28  a  unload deck top, release cart 1
-      05:28  a  done
-
-      1 batch done by 05:28: 1 cooled, 0 pushed back.
-      """,
-  )
-}
-
 test "there may be nothing left to bake" with scenarios {
   batches = each("", "batch a of baguette mix 04:00; done a")
   expect_timeline("{morning_bakery}; now 05:00; {batches}", "Nothing left to bake.")

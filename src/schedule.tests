@@ -1,4 +1,4 @@
-// The tests of slack are in slack.tests, and those of the orders that save a batch in losses.tests.
+// Slack is tested in slack.tests, and other orders and last turns in rescue.tests.
 import ./booking_summary { mixed_rye, one_deck, summary }
 import ./plain_schedule
 import ./sample_plans { Sample, Underway }
@@ -124,93 +124,6 @@ test "a cooled batch's place is taken until it has chosen, and then until its lo
     == ["a lost", "b 04:00-05:40 deck 0 cart 0 cooled from 05:00"]
   expect summary("{rest.replace("3:00", "3:44")}; batch a of pie mix 4:09; cooled a at 3:44")[1]
     == "b 04:40-05:40 deck 0 cart 0"
-}
-
-test "mixed batches choose by the plan's times, unless their own times lose fewer" {
-  rest = "{one_deck}; now 4:30; batch a of rye mix 4:00; batch b of rye mix 4:01"
-  expect summary("{rest}; mixed a at 4:30; mixed b at 4:00")
-    == ["b 04:00-05:00 deck 0 cart 0", "a 04:30-05:40 deck 0 cart 0"]
-
-  // Either order loses one.
-  expect summary("{rest}; mixed a at 4:29; mixed b at 4:00")
-    == ["b lost", "a 04:29-05:29 deck 0 cart 0"]
-}
-
-test "on the second try, the plan's order breaks a tie between mixed batches" {
-  expect summary("""
-    {one_deck}; now 4:00; batch first of rye mix 3:00
-    batch z of bun mix 4:10; batch a of bun mix 4:05; mixed a at 3:30; mixed z at 3:30
-    dough tart proof 30 tolerance 0 bake 10 at 230; batch t of tart mix 3:00; mixed t at 4:00
-    """)
-    == [
-      "t 04:00-04:30 deck 0 cart 0",
-      "z 03:30-04:40 deck 0 cart 0",
-      "a 03:30-05:00 deck 0 cart 0",
-      "first 04:20-05:20 deck 0 cart 0",
-    ]
-}
-
-// A pie has no tolerance, so from this cooler it can only be loaded at 05:03, 05:06, 05:09 and so
-// on.
-const late_pie = """
-  deck low at 180; carts 2; cooler holds 1 slows 4; down low until 5:01
-  batch a of pie mix 4:00; mixed a at 4:00
-  """
-
-test "a last turn moves no other batch, and comes after them all" {
-  expect summary("{late_pie}; now 4:01; batch b of pie mix 4:01")
-    == ["b 04:01-05:01 deck 0 cart 0", "a 04:00-05:33 deck 0 cart 0 cooled from 04:49"]
-}
-
-test "a last turn passes over a gap that has no exact load" {
-  expect summary("{late_pie}; now 4:01; batch b of pie mix 4:32")
-    == ["b 04:32-05:32 deck 0 cart 0", "a 04:00-06:03 deck 0 cart 0 cooled from 04:39"]
-}
-
-test "a last turn calls for no move before now" {
-  expect summary("{late_pie}; now 4:59") == ["a 04:00-05:03 deck 0 cart 0 cooled from 04:59"]
-  expect summary("{late_pie}; now 5:00") == ["a lost"]
-}
-
-test "of two lost batches, the one that chose first has the first last turn" {
-  rest = "{late_pie}; now 4:01; batch z of pie mix 3:59; mixed z at 4:00"
-  expect summary(rest) == ["a lost", "z 04:00-05:03 deck 0 cart 0 cooled from 04:59"]
-  expect summary(rest.replace("holds 1", "holds 2")) == [
-    "z 04:00-05:03 deck 0 cart 0 cooled from 04:59",
-    "a 04:00-05:33 deck 0 cart 0 cooled from 04:49",
-  ]
-}
-
-test "an unmixed batch with no tolerance is pushed back, and doesn't take a later load" {
-  expect summary("{late_pie.replace("mixed a at 4:00", "")}; now 4:00")
-    == ["a 04:01-05:01 deck 0 cart 0"]
-}
-
-// a is only saved if c chooses among the unmixed batches. Each pie has a deck of its own, and was
-// mixed at one of these minutes past five, which are all later than c's mix.
-fn losses_with_later_mixes(minutes: [Int], extra: Str = "") -> Int {
-  var lines = """
-    deck top at 240; carts 99; cooler holds 1 slows 4; now 5:30; {extra}
-    dough baguette proof 60 tolerance 10 bake 25 at 240
-    dough country proof 90 tolerance 20 bake 45 at 240
-    dough brioche proof 75 tolerance 15 bake 30 at 240
-    batch a of country mix 4:55; batch b of brioche mix 4:50; batch c of baguette mix 5:15
-    mixed a at 4:55; mixed b at 4:55; mixed c at 5:15
-    """
-  for i, minute in minutes {
-    lines.add("; deck d{i} at 180; batch p{i} of pie mix 5:00; mixed p{i} at 5:{minute}")
-  }
-
-  summary(lines).count(line => line.ends_with(" lost"))
-}
-
-test "ten more orders are tried, one for each mix time of the dough that's still proofing" {
-  nine = List.filled_by(9, i => 16 + i)
-  expect losses_with_later_mixes(nine) == 0
-  expect losses_with_later_mixes(nine + [25]) == 1
-  expect losses_with_later_mixes(nine + nine) == 0
-  gone = each("done p9", "loaded p9 at 5:30 on d9 with cart 1")
-  expect losses_with_later_mixes(nine + [25], gone) == 0
 }
 
 const three_ryes = "batch a of rye mix 4:00; batch b of rye mix 4:00; batch c of rye mix 4:00"
