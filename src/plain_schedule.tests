@@ -1,5 +1,5 @@
-// Schedules a day the slow, plain way, from the ticket's words and NOTES.md. It tries every minute
-// in turn, and shares no code with the scheduler.
+// Schedules a day the slow, plain way, from README.md and NOTES.md. It tries every minute in turn,
+// and shares no code with the scheduler.
 import ./plan { Batch, Plan, Stay }
 import ./schedule { Booking, Schedule }
 

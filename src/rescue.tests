@@ -163,7 +163,7 @@ test "ten more orders are tried, one for each mix time of the dough that's still
 
 // ---- Last turns ----
 
-test "nor when it chooses before the batch in the cooler in every order" with scenarios {
+test "a last turn saves a batch that always chooses before the one in the cooler" with scenarios {
   expect_timeline(
     """
       {morning_bakery}

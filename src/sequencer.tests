@@ -148,11 +148,15 @@ test "in a rush, no deck or cart ever has two batches, whichever task runs first
   check_day(rush)
 }
 
-test "nor on any other day" (sample: Sample) { check_day(sample.to_plan()) }
+test "on any day, no deck or cart ever has two batches" (sample: Sample) {
+  check_day(sample.to_plan())
+}
 
-test "nor on a day that's under way" (sample: Underway) { check_day(sample.to_plan()) }
+test "on any day that's under way, no deck or cart ever has two batches" (sample: Underway) {
+  check_day(sample.to_plan())
+}
 
-test "nor when overdue batches hand over their decks and carts just now" {
+test "no deck or cart has two batches when overdue bakes hand theirs over just now" {
   check_day(plan_file.parse("""
     deck top at 230
     deck low at 230

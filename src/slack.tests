@@ -268,6 +268,6 @@ test "slack changes nothing in a day but the times of its moves" (sample: Sample
   expect_only_sooner_moves(sample.to_plan())
 }
 
-test "nor in a day that's under way" (sample: Underway) {
+test "slack changes nothing in a replanned day but the times of its moves" (sample: Underway) {
   expect_only_sooner_moves(sample.to_plan())
 }
