@@ -2,7 +2,7 @@
 import server/scenarios { CommandResult, run_command }
 import ./plain_timeline
 import ./sample_plans { Sample }
-import ./tool_helpers { morning_plan, morning_timeline, rye_bakery, with_tool }
+import ./tool_helpers { expect_timeline, morning_plan, morning_timeline, rye_bakery, with_tool }
 
 test "a plan is read from a file or from standard input" with scenarios {
   expected = CommandResult { stdout: morning_timeline.utf8_lossy() }
@@ -10,6 +10,41 @@ test "a plan is read from a file or from standard input" with scenarios {
     expect run_command("plan") == expected
     expect run_command("-", input: morning_plan) == expected
   })
+}
+
+test "a plan may have its batches first, with tabs and Windows line ends" with scenarios {
+  lines = [
+    "batch c of brioche mix 3:50  # sweet",
+    "batch a of baguette mix 4:00",
+    "batch\tb of baguette mix 4:00",
+    "",
+    "dough brioche proof 75 tolerance 15 bake 30 at 190",
+    "dough baguette proof 60 tolerance 10 bake 25 at 240",
+    "deck top at 240",
+    "deck middle at 240",
+    "deck low at 190",
+    "carts 2",
+  ]
+  expect_timeline(
+    "{lines.join("\r\n")}\r\n",
+    """
+      03:50  c  don't mix yet: pushed back to 04:10
+      04:00  a  mix baguette
+      04:00  b  mix baguette
+      04:10  c  mix brioche
+      05:00  a  load deck top (240°) with cart 1, proofed 60 min
+      05:00  b  load deck middle (240°) with cart 2, proofed 60 min
+      05:25  a  unload deck top, release cart 1
+      05:25  a  done
+      05:25  b  unload deck middle, release cart 2
+      05:25  b  done
+      05:25  c  load deck low (190°) with cart 1, proofed 75 min
+      05:55  c  unload deck low, release cart 1
+      05:55  c  done
+
+      3 batches done by 05:55: 0 cooled, 1 pushed back.
+      """,
+  )
 }
 
 test "any day's timeline is the one that's written out minute by minute" (sample: Sample)
@@ -65,5 +100,18 @@ test "a mistake in the plan exits with 1, and a plan that can't be read with 2" 
       == CommandResult { exit_code: 1, stderr: "sequencer: the plan isn't UTF-8 text\n" }
     expect run_command("x")
       == CommandResult { exit_code: 2, stderr: "sequencer: \"x\": no such file or folder\n" }
+  })
+}
+
+test "a batch that no deck suits is refused on its own line, and not its dough's" with scenarios {
+  plan = """
+    deck top at 240
+    carts 1
+    batch a of brioche mix 04:00
+    dough brioche proof 75 tolerance 15 bake 30 at 190
+    """
+  stderr = "sequencer: line 3: brioche bakes at 190, and no deck is set to that\n"
+  with_tool(() => {
+    expect run_command("-", input: plan) == CommandResult { exit_code: 1, stderr }
   })
 }

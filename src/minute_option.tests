@@ -1,6 +1,6 @@
 // These tests follow a day with --minute, with the real main on a simulated machine.
-import server/scenarios { move_clock, run_command, start_command, wait, write_file }
-import ./tool_helpers { morning_bakery, morning_timeline, with_tool }
+import server/scenarios { CommandResult, move_clock, run_command, start_command, wait, write_file }
+import ./tool_helpers { baguette_deck, morning_bakery, morning_timeline, with_tool }
 
 test "--minute calls out each step when it's due, and ends with the same timeline" with scenarios {
   with_tool(() => {
@@ -30,6 +30,27 @@ test "--minute catches up when the computer wakes, with the times that were due"
     wait(2s)
     expect process.stdout().ends_with("with cart 2, proofed 75 min\n")
     expect process.wait_for_exit(2h) == 0 and process.stdout().bytes == morning_timeline
+  })
+}
+
+test "--minute lines up its first lines with those that are yet to come" with scenarios {
+  batches = "batch 食パン of baguette mix 04:00\nbatch b of baguette mix 04:15"
+  stdout = """
+    04:00  食パン  mix baguette
+    04:15  b       mix baguette
+    05:00  食パン  load deck top (240°) with cart 1, proofed 60 min
+    05:25  食パン  unload deck top, release cart 1
+    05:25  食パン  done
+    05:25  b       load deck top (240°) with cart 1, proofed 70 min
+    05:50  b       unload deck top, release cart 1
+    05:50  b       done
+
+    2 batches done by 05:50: 0 cooled, 0 pushed back.
+
+    """
+  with_tool(() => {
+    write_file("plan", "{baguette_deck}\ncarts 1\n{batches}")
+    expect run_command("plan --minute 2ms") == CommandResult { stdout }
   })
 }
 

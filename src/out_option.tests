@@ -6,7 +6,9 @@ import server/scenarios {
 }
 import ./plain_timeline
 import ./sample_plans { Sample, Underway }
-import ./tool_helpers { morning_bakery, morning_plan, morning_timeline, rye_bakery, with_tool }
+import ./tool_helpers {
+  baguette_deck, morning_bakery, morning_plan, morning_timeline, rye_bakery, with_tool,
+}
 
 test "--out saves the whole timeline at once, even while the day is followed" with scenarios {
   with_tool(() => {
@@ -28,6 +30,28 @@ test "--out saves the losses too, and doesn't overwrite a plan with records" wit
     expect read_file("posted")
       == "05:00  a  lost: can't be loaded before it overproofs\n\nNothing left to bake: 1 lost.\n"
     expect run_command("plan --out plan").exit_code == 2 and read_file("plan") == plan
+  })
+}
+
+test "with nothing left to bake, --out still saves that, or says that it can't" with scenarios {
+  yesterday = """
+    04:00  deck  mix baguette
+    05:00  deck  load deck top (240°) with cart 1, proofed 60 min
+    05:25  deck  unload deck top, release cart 1
+    05:25  deck  done
+
+    1 batch done by 05:25: 0 cooled, 0 pushed back.
+
+    """
+  with_tool(() => {
+    write_file("plan", "{baguette_deck}\ncarts 1\nbatch a of baguette mix 04:00\nnow 06:00\ndone a")
+    write_file("posted", yesterday)
+    expect run_command("plan --out posted") == CommandResult {}
+    expect read_file("posted") == "Nothing left to bake.\n"
+
+    failure = run_command("plan --out nowhere/posted")
+    expect failure.exit_code == 3 and failure.stdout == ""
+    expect failure.stderr.contains("couldn't write the timeline")
   })
 }
 

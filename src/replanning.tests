@@ -75,6 +75,30 @@ test "a loaded batch keeps its deck and cart until its bake ends, or until now" 
   )
 }
 
+test "a deck that's down finishes its bake, and takes the next once it's back" with scenarios {
+  expect_timeline(
+    """
+      deck top at 240; deck middle at 240; carts 3
+      dough baguette proof 60 tolerance 10 bake 25 at 240
+      batch a of baguette mix 04:00; batch b of baguette mix 04:10; batch c of baguette mix 04:20
+      now 05:05; down top until 05:30
+      loaded a at 05:00 on top with cart 2; mixed b at 04:10; mixed c at 04:20
+      """,
+    """
+      05:10  b  load deck middle (240°) with cart 1, proofed 60 min
+      05:25  a  unload deck top, release cart 2
+      05:25  a  done
+      05:30  c  load deck top (240°) with cart 2, proofed 70 min
+      05:35  b  unload deck middle, release cart 1
+      05:35  b  done
+      05:55  c  unload deck top, release cart 2
+      05:55  c  done
+
+      3 batches done by 05:55: 0 cooled, 0 pushed back.
+      """,
+  )
+}
+
 test "late mixes, a finished bake and an overdue one" with scenarios {
   expect_timeline(
     """
@@ -253,6 +277,26 @@ test "a record that can't be true is a mistake in the plan" with scenarios {
   with_tool(() => {
     expect run_command("-", input: plan)
       == CommandResult { exit_code: 1, stderr: "sequencer: {complaint}\n" }
+  })
+}
+
+test "an overfull cooler is refused on the later line, whichever move came first" with scenarios {
+  plan = """
+    deck top at 240
+    carts 1
+    cooler holds 1 slows 4
+    dough baguette proof 60 tolerance 10 bake 25 at 240
+    batch a of baguette mix 04:00
+    batch b of baguette mix 04:00
+    now 05:00
+    mixed a at 04:00
+    mixed b at 04:00
+    cooled b at 04:55
+    cooled a at 04:50
+    """
+  stderr = "sequencer: line 11: the cooler only holds 1, and is full already\n"
+  with_tool(() => {
+    expect run_command("-", input: plan) == CommandResult { exit_code: 1, stderr }
   })
 }
 

@@ -4,12 +4,7 @@ import ./booking_summary { mixed_rye, one_deck, summary }
 import ./plan { Cooler, Plan }
 import ./sample_plans { Sample, Underway }
 import ./schedule { Booking }
-import ./tool_helpers { expect_timeline, morning_plan, morning_timeline, with_tool }
-
-const baguette_deck = """
-  deck top at 240
-  dough baguette proof 60 tolerance 10 bake 25 at 240
-  """
+import ./tool_helpers { baguette_deck, expect_timeline, morning_plan, morning_timeline, with_tool }
 
 test "a move comes sooner by the slack, and the load counts the longer stay" with scenarios {
   plan = morning_plan.utf8_lossy().replace("slows 4", "slows 4 slack 5")
@@ -155,6 +150,28 @@ test "a day that's under way has slack too, but a recorded move stands" with sce
       06:15  c  done
 
       3 batches done by 06:15: 1 cooled, 0 pushed back.
+      """,
+  )
+}
+
+test "slack may bring a move to now, into the place that a load has just freed" with scenarios {
+  expect_timeline(
+    """
+      {baguette_deck}; deck low at 190; carts 2; cooler holds 1 slows 4 slack 5
+      dough roll proof 55 tolerance 20 bake 42 at 190
+      batch a of baguette mix 04:00; batch b of roll mix 04:05
+      now 05:03; down top until 05:20; mixed a at 04:00; mixed b at 04:05; cooled b at 05:00
+      """,
+    """
+      05:03  b  load deck low (190°) with cart 1 from the cooler, proofed 55 min
+      05:03  a  move to the cooler until 05:20
+      05:20  a  load deck top (240°) with cart 2 from the cooler, proofed 67 min
+      05:45  b  unload deck low, release cart 1
+      05:45  b  done
+      05:45  a  unload deck top, release cart 2
+      05:45  a  done
+
+      2 batches done by 05:45: 1 cooled, 0 pushed back.
       """,
   )
 }

@@ -11,6 +11,11 @@ pub const rye_bakery = """
   dough rye proof 60 tolerance 10 bake 40 at 230
   """
 
+pub const baguette_deck = """
+  deck top at 240
+  dough baguette proof 60 tolerance 10 bake 25 at 240
+  """
+
 // This is the morning's plan without its batches or comments.
 pub const morning_bakery = """
   deck top at 240
