@@ -3,6 +3,7 @@ import cli
 import io
 import system
 import ./equipment { Stations }
+import ./out_guard
 import ./plan { Batch, Plan }
 import ./plan_file
 import ./schedule
@@ -75,7 +76,7 @@ fn run(options: Options, day: Plan) {
 
 // This goes by what the file holds, since a plan that comes through a pipe doesn't say where from.
 fn holds_plan(path: Path) -> Bool {
-  io.stat(path)?.kind == :file and plan_file.has_plan_line(io.read(path))
+  io.stat(path)?.kind == :file and out_guard.looks_like_plan(io.read(path))
 }
 
 fn report(exit_code: u8, message: Str) -> u8 {

@@ -1,7 +1,6 @@
 // Reads a plan from its text. README.md describes the format.
 part floor_log
 
-import unicode
 import ./day_time
 import ./plan { Batch, Cooler, Deck, Dough, Load, Plan, Positive, Slowdown, Stage, Stay, Whole }
 
@@ -108,7 +107,7 @@ fn Draft.add_cooler(edit self, places: Str, slowdown: Str, slack: Str) {
 }
 
 // An editor may show one of these as a new line. In a comment, it would hide that line from us.
-fn looks_like_line_end(c: Char) -> Bool {
+pub fn looks_like_line_end(c: Char) -> Bool {
   c is '\r' | '\u{b}' | '\u{c}' | '\u{85}' | '\u{2028}' | '\u{2029}'
 }
 
@@ -128,34 +127,9 @@ table form_of(keyword: Str) -> Str? {
   else     => none
 }
 
+pub fn is_keyword(word: Str) -> Bool { form_of(word) is not none }
+
 const any_line = "a line that begins with deck, carts, cooler, dough or batch, or with now, mixed, cooled, loaded, done or down"
-
-// Whether some line of a file begins as a plan's line does. This takes in more than `parse` does,
-// since a plan that was saved with the wrong encoding, line ends or spaces is still someone's work.
-pub fn has_plan_line(file: [u8]) -> Bool {
-  has_keyword_line(file.utf8_lossy()) or (utf16(file) is some(text) and has_keyword_line(text))
-}
-
-fn has_keyword_line(text: Str) -> Bool {
-  var plain = ""
-  for c in text.chars {
-    plain.push_char(if looks_like_line_end(c) { '\n' } else { c })
-  }
-
-  plain.lines().any(line => {
-    (content, _comment) = line.trim_prefix("\u{feff}").cut('#')
-    unicode.words(content).first() is some(word) and form_of(word) is not none
-  })
-}
-
-// Returns none if the file doesn't begin with UTF-16's byte order mark.
-fn utf16(file: [u8]) -> Text? {
-  match file {
-    [0xff, 0xfe, ..] => Text.from_utf16(file.chunks(2).filter_map(pair => pair.le16(0)))
-    [0xfe, 0xff, ..] => Text.from_utf16(file.chunks(2).filter_map(pair => pair.be16(0)))
-    else => none
-  }
-}
 
 fn refuse_repeat(is_repeat: Bool, what: Str) {
   if is_repeat { fail BadLine { message: "{what} is given twice" } }
