@@ -19,7 +19,7 @@ data History {
   is_done: Bool = false,
 }
 
-// `first_line` is the first line that needs `now`.
+// `first_line` is the first of the log's lines, which is the one to name if `now` is missing.
 data FloorLog {
   now: Stamp? = none,
   first_line: Int? = none,
@@ -27,14 +27,44 @@ data FloorLog {
   outages: Map<Text, Stamp> = Map(),
 }
 
-fn FloorLog.history_of(edit self, batch: Str, line: Int) -> edit History {
+fn FloorLog.add(edit self, line: Int, keyword: Keyword, words: [Str]) {
   @first_line = @first_line else line
-  @histories.get_or_insert(batch, History { first_line: line })
+  match words {
+    ["now", at] => {
+      refuse_repeat(@now is not none, "now")
+      @now = Stamp { line, minute: time_of(at) }
+    }
+    ["mixed", name, "at", at] => {
+      edit history = @history_of(name, line)
+      refuse_repeat(history.mixed is not none, "mixed {name}")
+      history.mixed = Stamp { line, minute: time_of(at) }
+    }
+    ["cooled", name, "at", at] => {
+      edit history = @history_of(name, line)
+      refuse_repeat(history.cooled is not none, "cooled {name}")
+      history.cooled = Stamp { line, minute: time_of(at) }
+    }
+    ["loaded", name, "at", at, "on", deck, "with", "cart", cart] => {
+      edit history = @history_of(name, line)
+      refuse_repeat(history.loaded is not none, "loaded {name}")
+      history.loaded = LoadLine { stamp: Stamp { line, minute: time_of(at) }, deck, cart }
+    }
+    ["done", name] => {
+      edit history = @history_of(name, line)
+      refuse_repeat(history.is_done, "done {name}")
+      history.is_done = true
+    }
+    ["down", deck, "until", at] => {
+      refuse_repeat(@outages.has(deck), "down {deck}")
+      @outages[deck] = Stamp { line, minute: time_of(at) }
+    }
+    else => fail wrong_form(keyword)
+  }
 }
 
-fn FloorLog.add_outage(edit self, deck: Str, until: Stamp) {
-  @first_line = @first_line else until.line
-  @outages[deck] = until
+// Begins the batch's history at this line, if it has none yet.
+fn FloorLog.history_of(edit self, batch: Str, line: Int) -> edit History {
+  @histories.get_or_insert(batch, History { first_line: line })
 }
 
 // Returns the day as it stands, given the day as it was planned.

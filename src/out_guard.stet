@@ -2,7 +2,7 @@
 // more than the parser does, since a plan that was saved with the wrong encoding, line ends or
 // spaces is still someone's work.
 import unicode
-import ./plan_file
+import ./plan_file { Keyword }
 
 pub fn looks_like_plan(file: [u8]) -> Bool {
   any_line_begins_with_keyword(file.utf8_lossy())
@@ -17,7 +17,7 @@ fn any_line_begins_with_keyword(text: Str) -> Bool {
 
   plain.lines().any(line => {
     (content, _comment) = line.trim_prefix("\u{feff}").cut('#')
-    unicode.words(content).first() is some(word) and plan_file.is_keyword(word)
+    unicode.words(content).first() is some(word) and Keyword.from_name(word) is not none
   })
 }
 

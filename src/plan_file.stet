@@ -4,6 +4,21 @@ part floor_log
 import ./day_time
 import ./plan { Batch, Cooler, Deck, Dough, Load, Plan, Positive, Slowdown, Stage, Stay, Whole }
 
+// The words that begin a plan's lines. A record is a line that says what has happened.
+pub table Keyword | is_record: Bool | form: Str {
+  deck            | false           | "deck NAME at DEGREES"
+  carts           | false           | "carts COUNT"
+  cooler          | false           | "cooler holds BATCHES slows TIMES [slack MINUTES]"
+  dough           | false           | "dough NAME proof MINUTES tolerance MINUTES bake MINUTES at DEGREES"
+  batch           | false           | "batch NAME of DOUGH mix HH:MM"
+  now             | true            | "now HH:MM"
+  mixed           | true            | "mixed BATCH at HH:MM"
+  cooled          | true            | "cooled BATCH at HH:MM"
+  loaded          | true            | "loaded BATCH at HH:MM on DECK with cart NUMBER"
+  done            | true            | "done BATCH"
+  down            | true            | "down DECK until HH:MM"
+}
+
 // `line` is none for a mistake in the plan as a whole.
 pub data Mistake { line: Int?, message: Text }
 
@@ -37,8 +52,18 @@ fn Draft.add(edit self, line: Int, text: Str) {
     fail BadLine { message: "the line has a control character" }
   }
 
-  match content.words().list() {
-    [] => {}
+  words = content.words().list()
+  first_word = words.first() else return
+  keyword = Keyword.from_name(first_word) else fail unknown_keyword()
+  if keyword.is_record {
+    @floor.add(line, keyword, words)
+  } else {
+    @add_planned(line, keyword, words)
+  }
+}
+
+fn Draft.add_planned(edit self, line: Int, keyword: Keyword, words: [Str]) {
+  match words {
     ["deck", name, "at", temperature] => {
       refuse_repeat(@decks.has(name), "deck {name}")
       @decks[name] = Deck { name, temperature: number("the temperature", temperature, 1) }
@@ -65,35 +90,7 @@ fn Draft.add(edit self, line: Int, text: Str) {
       refuse_repeat(@batches.has(name), "batch {name}")
       @batches[name] = BatchLine { line, dough, mix: time_of(at) }
     }
-    ["now", at] => {
-      refuse_repeat(@floor.now is not none, "now")
-      @floor.now = Stamp { line, minute: time_of(at) }
-    }
-    ["mixed", name, "at", at] => {
-      edit history = @floor.history_of(name, line)
-      refuse_repeat(history.mixed is not none, "mixed {name}")
-      history.mixed = Stamp { line, minute: time_of(at) }
-    }
-    ["cooled", name, "at", at] => {
-      edit history = @floor.history_of(name, line)
-      refuse_repeat(history.cooled is not none, "cooled {name}")
-      history.cooled = Stamp { line, minute: time_of(at) }
-    }
-    ["loaded", name, "at", at, "on", deck, "with", "cart", cart] => {
-      edit history = @floor.history_of(name, line)
-      refuse_repeat(history.loaded is not none, "loaded {name}")
-      history.loaded = LoadLine { stamp: Stamp { line, minute: time_of(at) }, deck, cart }
-    }
-    ["done", name] => {
-      edit history = @floor.history_of(name, line)
-      refuse_repeat(history.is_done, "done {name}")
-      history.is_done = true
-    }
-    ["down", deck, "until", at] => {
-      refuse_repeat(@floor.outages.has(deck), "down {deck}")
-      @floor.add_outage(deck, Stamp { line, minute: time_of(at) })
-    }
-    [keyword, ..] => fail BadLine { message: "expected {form_of(keyword) else any_line}" }
+    else => fail wrong_form(keyword)
   }
 }
 
@@ -111,25 +108,19 @@ pub fn looks_like_line_end(c: Char) -> Bool {
   c is '\r' | '\u{b}' | '\u{c}' | '\u{85}' | '\u{2028}' | '\u{2029}'
 }
 
-// A word with no form begins none of a plan's lines.
-table form_of(keyword: Str) -> Str? {
-  "deck"   => "deck NAME at DEGREES"
-  "carts"  => "carts COUNT"
-  "cooler" => "cooler holds BATCHES slows TIMES [slack MINUTES]"
-  "dough"  => "dough NAME proof MINUTES tolerance MINUTES bake MINUTES at DEGREES"
-  "batch"  => "batch NAME of DOUGH mix HH:MM"
-  "now"    => "now HH:MM"
-  "mixed"  => "mixed BATCH at HH:MM"
-  "cooled" => "cooled BATCH at HH:MM"
-  "loaded" => "loaded BATCH at HH:MM on DECK with cart NUMBER"
-  "done"   => "done BATCH"
-  "down"   => "down DECK until HH:MM"
-  else     => none
+fn unknown_keyword() -> BadLine {
+  planned = one_of(Keyword.all.filter(keyword => not keyword.is_record))
+  records = one_of(Keyword.all.filter(keyword => keyword.is_record))
+  BadLine { message: "expected a line that begins with {planned}, or with {records}" }
 }
 
-pub fn is_keyword(word: Str) -> Bool { form_of(word) is not none }
+// Lists them as in "mixed, cooled or loaded".
+fn one_of(keywords: [Keyword]) -> Text {
+  last = keywords.size - 1
+  "{keywords[..last].map(keyword => keyword.name).join(", ")} or {keywords[last].name}"
+}
 
-const any_line = "a line that begins with deck, carts, cooler, dough or batch, or with now, mixed, cooled, loaded, done or down"
+fn wrong_form(keyword: Keyword) -> BadLine { BadLine { message: "expected {keyword.form}" } }
 
 fn refuse_repeat(is_repeat: Bool, what: Str) {
   if is_repeat { fail BadLine { message: "{what} is given twice" } }
