@@ -78,7 +78,7 @@ fn FloorLog.apply_to(self, planned: Plan) -> Plan {
   deck_numbers = numbers_of(decks.map(deck => deck.name))
   for name, until in @outages {
     decks[look_up(deck_numbers, "deck", name, until.line)].down_until = until.minute
-    check_day(until, "now", now.minute)
+    check_for_missing_plus_one(until, "now", now.minute)
   }
 
   batch_numbers = numbers_of(batches.map(batch => batch.name))
@@ -136,14 +136,17 @@ fn History.check_times(self, batch: Str, planned_mix: Size, now: Stamp) {
 
   // This comes first, since a missing +1 can put the steps out of order too, and is the better
   // hint.
-  for (_, stamp) in steps { check_day(stamp, "{batch}'s planned mix", planned_mix) }
+  for (_, stamp) in steps {
+    check_for_missing_plus_one(stamp, "{batch}'s planned mix", planned_mix)
+  }
+
   for (step, stamp) in steps { check_order(step, stamp, "now is", now) }
   for i in 1..steps.size {
     check_order(steps[i - 1].0, steps[i - 1].1, steps[i].0, steps[i].1)
   }
 }
 
-fn check_day(stamp: Stamp, what: Str, expected: Size) {
+fn check_for_missing_plus_one(stamp: Stamp, what: Str, expected: Size) {
   if stamp.minute >= expected - max_hours_early * 60 { return }
   fail Mistake {
     line: stamp.line,
@@ -178,12 +181,13 @@ fn LoadLine.resolve(self, day: Plan, deck_numbers: Map<Text, Size>, dough: Dough
 
 // `loads` has the loads of the batches that aren't done, with their lines, in the plan's order.
 fn check_oven(decks: [Deck], loads: [(Int, Load)]) {
-  var taken = Set<Text>()
+  var taken_decks = Set<Size>(), taken_carts = Set<Size>()
   for (line, load) in loads {
-    for place in ["deck {decks[load.deck].name}", "cart {load.cart + 1}"] {
-      if not taken.add(place) {
-        fail Mistake { line, message: "{place} has two batches that aren't done" }
-      }
-    }
+    if not taken_decks.add(load.deck) { fail two_batches_on("deck {decks[load.deck].name}", line) }
+    if not taken_carts.add(load.cart) { fail two_batches_on("cart {load.cart + 1}", line) }
   }
+}
+
+fn two_batches_on(place: Str, line: Int) -> Mistake {
+  Mistake { line, message: "{place} has two batches that aren't done" }
 }
