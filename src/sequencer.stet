@@ -1,4 +1,6 @@
 // Runs the day, with a task for each batch.
+part sequencer_rules
+
 import tasks
 import ./equipment { Hold, Stations }
 import ./journal { Event, Journal, Step }
@@ -59,32 +61,7 @@ pub fn run_day<E>(
   }
 }
 
-// The task of a batch that's already in the oven. The others all wait on the clock before they
-// claim anything, so it gets its deck and cart first.
-fn resume_bake(day: Plan, batch: Size, booking: Booking) {
-  claim before equipment.claim_pair(who, temperature, wanted) {
-    who == batch and asks_as_booked(day, booking, temperature, wanted)
-  }
-
-  claim before equipment.claim_pair(_, _, _) { not equipment.claim_pair returned some(_) }
-
-  // It keeps its deck and cart until its bake has ended, and frees them before it reports anything.
-  claim before Hold.release(_) {
-    has_booked_pair(day, batch, booking)
-      and has_waited_until(batch, max(booking.load + booking.batch.dough.bake, day.now else 0))
-  }
-
-  claim before Journal.record(event) {
-    event.batch == batch and Hold.release returned _ and has_freed_pair(day, booking)
-  }
-
-  claim if succeeds {
-    Journal.record.calls.map(call => call.args.event.step) == [:unloaded, :done]
-  }
-
-  finish_bake(batch, claim_booked(day, batch, booking), booking.unload(day.start()))
-}
-
+// The task of a batch that's yet to be loaded. Its steps come after its claims.
 fn run_batch(day: Plan, batch: Size, booking: Booking) {
   // It asks for what it was booked with, and does everything in its own name.
   claim before equipment.claim_pair(who, temperature, wanted) {
@@ -144,93 +121,9 @@ fn run_batch(day: Plan, batch: Size, booking: Booking) {
   finish_bake(batch, hold, loaded_at + dough.bake)
 }
 
-fn finish_bake(batch: Size, take hold: Hold, end: Int) {
-  shift_clock.wait_until(batch, end)
-  hold.release()
-  record(batch, :unloaded)
-  record(batch, :done)
-}
-
-spec fn asks_as_booked(
-  day: Plan,
-  booking: Booking,
-  temperature: Int,
-  wanted: equipment.Pair,
-) -> Bool {
-  temperature == booking.batch.dough.temperature
-    and wanted.deck == booking.deck
-    and wanted.cart == day.decks.size + booking.cart
-}
-
-spec fn has_booked_pair(day: Plan, batch: Int, booking: Booking) -> Bool {
-  Stations.hold(booking.deck, batch) returned _
-    and Stations.hold(day.decks.size + booking.cart, batch) returned _
-}
-
-spec fn has_freed_pair(day: Plan, booking: Booking) -> Bool {
-  Stations.vacate(booking.deck) returned _
-    and Stations.vacate(day.decks.size + booking.cart) returned _
-}
-
-// `progress` has the minutes from the reported mix to any move to the cooler, and on to the load.
-spec fn matches_journal(booking: Booking, progress: Progress, loaded_at: Int) -> Bool {
-  cooled_at = loaded_at - progress.cooled
-  was_mixed_at(booking, cooled_at - progress.warm) and match booking.stay {
-    none => progress.cooled == 0
-    some(stay) => was_cooled_at(booking, cooled_at) and progress.slowdown == stay.slowdown
-  }
-}
-
-spec fn was_mixed_at(booking: Booking, minute: Int) -> Bool {
-  if booking.batch.stage is :mixed(mix) | :cooled(mix, _) {
-    minute == mix
-  } else {
-    was_recorded(:mixed, minute)
-  }
-}
-
-spec fn was_cooled_at(booking: Booking, minute: Int) -> Bool {
-  if booking.batch.stage is :cooled(_, stay) {
-    minute == stay.start
-  } else {
-    was_recorded(:cooled, minute)
-  }
-}
-
-spec fn was_recorded(step: Step, minute: Int) -> Bool {
-  any Journal.record(event) returned _ { event.step == step and event.minute == minute }
-}
-
-spec fn has_waited_for(step: Step, day: Plan, batch: Int, booking: Booking) -> Bool {
-  match step {
-    :pushed_back => has_waited_until(batch, max(booking.batch.mix, day.now else 0))
-    :mixed => has_waited_until(batch, booking.mix)
-    :cooled => booking.stay is some(stay) and has_waited_until(batch, stay.start)
-    :loaded(_) => has_waited_until(batch, booking.load)
-    :unloaded | :done => any Journal.record(load) returned _ {
-      load.step is :loaded(_) and has_waited_until(batch, load.minute + booking.batch.dough.bake)
-    }
-  }
-}
-
-spec fn has_waited_until(batch: Int, minute: Int) -> Bool {
-  any shift_clock.wait_until(task, due) returned _ { task == batch and due == minute }
-}
-
-spec fn has_each_step(steps: [Step], day: Plan, booking: Booking) -> Bool {
-  stage = booking.batch.stage
-  is_pushed_back = stage is :unmixed and booking.mix > max(booking.batch.mix, day.now else 0)
-  steps.count_of(:pushed_back) == Int(is_pushed_back)
-    and steps.count_of(:mixed) == Int(stage is not :mixed(_) | :cooled(_, _))
-    and steps.count_of(:cooled) == Int(booking.stay is not none and stage is not :cooled(_, _))
-    and steps.count(step => step is :loaded(_)) == 1
-    and steps.count_of(:unloaded) == 1
-    and steps.count_of(:done) == 1
-}
-
 // Returns the minute at which the batch was mixed.
 fn mix_if_unmixed(batch: Size, booking: Booking, now: Int) -> Int {
-  if booking.batch.stage is :mixed(minute) | :cooled(minute, _) { return minute }
+  if booking.batch.proofing_since() is some(minute) { return minute }
   if booking.is_pushed_back(now) {
     shift_clock.wait_until(batch, schedule.mix_due(booking.batch, now))
     record(batch, :pushed_back)
@@ -248,12 +141,6 @@ fn cool_if_booked(batch: Size, booking: Booking) -> Int? {
   record(batch, :cooled)
 }
 
-fn time_proof(booking: Booking, mixed_at: Int, cooled_at: Int?, loaded_at: Int) -> Progress {
-  warm_until = cooled_at else loaded_at
-  slowdown = booking.stay?.slowdown else 1
-  Progress { warm: warm_until - mixed_at, cooled: loaded_at - warm_until, slowdown }
-}
-
 fn claim_booked(day: Plan, batch: Size, booking: Booking) -> Hold {
   wanted = equipment.pair(day, booking.deck, booking.cart)
   temperature = booking.batch.dough.temperature
@@ -266,9 +153,48 @@ fn claim_booked(day: Plan, batch: Size, booking: Booking) -> Hold {
     else panic("a deck and a cart are always free by the minute that they're booked for")
 }
 
+fn time_proof(booking: Booking, mixed_at: Int, cooled_at: Int?, loaded_at: Int) -> Progress {
+  warm_until = cooled_at else loaded_at
+  slowdown = booking.stay?.slowdown else 1
+  Progress { warm: warm_until - mixed_at, cooled: loaded_at - warm_until, slowdown }
+}
+
+fn finish_bake(batch: Size, take hold: Hold, end: Int) {
+  shift_clock.wait_until(batch, end)
+  hold.release()
+  record(batch, :unloaded)
+  record(batch, :done)
+}
+
 // Returns the minute that it was recorded for.
 fn record(batch: Size, step: Step) -> ignorable Int {
   minute = ShiftClock.now()
   Journal.record(Event { minute, batch, step })
   minute
+}
+
+// The task of a batch that's already in the oven. The others all wait on the clock before they
+// claim anything, so it gets its deck and cart first.
+fn resume_bake(day: Plan, batch: Size, booking: Booking) {
+  claim before equipment.claim_pair(who, temperature, wanted) {
+    who == batch and asks_as_booked(day, booking, temperature, wanted)
+  }
+
+  claim before equipment.claim_pair(_, _, _) { not equipment.claim_pair returned some(_) }
+
+  // It keeps its deck and cart until its bake has ended, and frees them before it reports anything.
+  claim before Hold.release(_) {
+    has_booked_pair(day, batch, booking)
+      and has_waited_until(batch, max(booking.load + booking.batch.dough.bake, day.now else 0))
+  }
+
+  claim before Journal.record(event) {
+    event.batch == batch and Hold.release returned _ and has_freed_pair(day, booking)
+  }
+
+  claim if succeeds {
+    Journal.record.calls.map(call => call.args.event.step) == [:unloaded, :done]
+  }
+
+  finish_bake(batch, claim_booked(day, batch, booking), booking.unload(day.start()))
 }
