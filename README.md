@@ -111,13 +111,10 @@ then has only what's left to do:
 Dough that's mixed can wait or be cooled, but can't be pushed back, so it may be lost. The program
 still exits with 0.
 
-A record that can't be true is a mistake in the plan. So is a time that looks to have lost its `+1`:
-- a `down` time more than 12 hours before `now`, so take out a `down` line that's as old as that
-- a `mixed`, `cooled` or `loaded` time more than 12 hours before its batch's planned mix, even if
-  the batch is done
-
-Exactly 12 hours is accepted. A `batch` or `now` line without its `+1` may go unnoticed, so check
-those yourself.
+A record that can't be true is a mistake in the plan. So is a time that looks to have lost its `+1`,
+because it's more than 12 hours early. For a `down` time, that's counted from `now`, so take out a
+`down` line that's as old as that. For a `mixed`, `cooled` or `loaded` time, it's counted from the
+batch's planned mix, even if the batch is done. Exactly 12 hours is accepted.
 
 ## Which batch goes first
 
@@ -137,6 +134,22 @@ The earliest try that loses fewest is kept. Only then does each batch that it lo
 in the same order. It takes the soonest load that it can reach within its tolerance, with the decks,
 carts and room in the cooler that the others have left, and counts as having chosen last. Only a
 batch that has no such load is reported lost. NOTES.md has the finer rules.
+
+## Limits to know about
+
+- The timeline doesn't say when a move got less than its slack, or that a load is at its last safe
+  minute. Slack doesn't help a batch that only waits, so a load that's a minute late can lose it.
+- A stay in the cooler ends at the load. So a move that's early can delay that load and lose another
+  batch, and that happens more often with a large slack.
+- The program knows nothing of time zones or summer time. On a night when the clocks change, keep to
+  the old time all night.
+- A load that isn't recorded can make another batch come out as lost, so record every load before
+  you replan.
+- Replanning again can still, rarely, lose a batch that the last timeline saved. That can happen if
+  a last turn saved it, once a batch is in the cooler, after more than ten mixes, or after a mix in
+  the same minute as one that was already recorded.
+- Not every order is tried, so another order might have saved a batch that's reported lost.
+- A `batch` or `now` line without its `+1` may go unnoticed, so check those yourself.
 
 ## What's proved, and what isn't
 
