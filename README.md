@@ -1,33 +1,17 @@
 # Proof and Oven Sequencer
 
-Takes a bakery's plan for the day, runs all of its batches side by side from mix to bake, and
-writes a timeline to post. When a batch's proof ends, it claims an oven deck and a rack cart
-together. If it couldn't have both before it overproofed, it goes to the cooler, and if the cooler
-can't save it, its mix is pushed back. The batch whose tolerance would run out first gets the first
-choice. If the day goes wrong, the plan can say what has happened, and it replans the rest.
+This is a command-line program for a bakery's production lead. You give it a plan of the day's
+batches, and it writes a timeline to post. The timeline says when to mix, load and unload each
+batch, and which oven deck and rack cart to use.
 
-## Running it
+Each dough has a proofing time, and a tolerance past which it overproofs. When a batch's proof ends,
+it needs a deck and a cart together. If it couldn't have both in time, the timeline sends it to the
+cooler, and if the cooler can't keep it long enough, its mix is pushed back. If the day goes wrong,
+you add what has happened to the plan, and the program replans the rest.
 
-    stet release -o out/sequencer                              # build it
-    out/sequencer examples/morning.plan                        # print the timeline
-    out/sequencer examples/morning.plan --out timeline.txt     # save it instead
-    out/sequencer examples/morning.plan --minute 50ms          # watch the day go by in 9 seconds
+## Making a timeline
 
-`--minute` prints each step as it falls due, beginning with the first step at once. To follow a real
-day, start it with `--minute 1m` at the time of the timeline's first line. If the plan has a `now`,
-its clock begins there instead and waits for the first step, so start it as soon as the plan is
-typed. With `--out` as well, the whole timeline is saved first. A plan of `-` is read from standard
-input.
-
-`--out` replaces an old timeline, but refuses a file in which any line begins with one of a plan's
-words, such as `batch` or `mixed`, and leaves it as it was. That counts as a wrong option.
-
-It exits with 1 for a mistake in the plan, 2 for a wrong option or a plan that can't be read, and 3
-if the timeline can't be written.
-
-## The plan
-
-This is examples/morning.plan:
+A plan is a text file. This one is examples/morning.plan:
 
     # The bakery
     deck top at 240
@@ -48,7 +32,14 @@ This is examples/morning.plan:
 
 Lines come in any order, and a name is one word. The cooler is optional: this one holds one batch,
 and four minutes in it proof as much as one outside. For a time after the next midnight, write
-`01:30+1`. The timeline (all of it is in examples/morning.timeline) looks like this:
+`01:30+1`.
+
+From the project's folder, build the program, which takes a few minutes, and give it the plan:
+
+    stet release -o out/sequencer
+    out/sequencer examples/morning.plan
+
+It prints this timeline:
 
     04:00  baguette-3  don't mix yet: pushed back to 04:50
     04:00  baguette-1  mix baguette
@@ -62,8 +53,36 @@ and four minutes in it proof as much as one outside. For a time after the next m
     05:25  baguette-1  unload deck top, release cart 1
     05:25  baguette-1  done
     05:25  baguette-2  load deck top (240°) with cart 1 from the cooler, proofed 70 min
-    ...
+    05:45  brioche-1   unload deck low, release cart 2
+    05:45  brioche-1   done
+    05:50  baguette-2  unload deck top, release cart 1
+    05:50  baguette-2  done
+    05:50  baguette-3  load deck top (240°) with cart 1, proofed 60 min
+    06:15  baguette-3  unload deck top, release cart 1
+    06:15  baguette-3  done
+    06:15  country-1   load deck top (240°) with cart 1, proofed 105 min
+    07:00  country-1   unload deck top, release cart 1
+    07:00  country-1   done
+
     5 batches done by 07:00: 1 cooled, 1 pushed back.
+
+The program exits with 1 for a mistake in the plan, 2 for a wrong option or a plan that can't be
+read, and 3 if the timeline can't be written. A plan of `-` is read from standard input.
+
+## Saving a timeline, or following it
+
+The first of these commands saves the timeline, and the second plays the morning in nine seconds:
+
+    out/sequencer examples/morning.plan --out timeline.txt
+    out/sequencer examples/morning.plan --minute 50ms
+
+`--out` replaces an old timeline, but refuses a file in which any line begins with one of a plan's
+words, such as `batch` or `mixed`, and leaves it as it was. That counts as a wrong option.
+
+`--minute` prints each step as it falls due, beginning with the first step at once. To follow a real
+day, start it with `--minute 1m` at the time of the timeline's first line. If the plan has a `now`,
+its clock begins there instead and waits for the first step, so start it as soon as the plan is
+typed. With `--out` as well, the whole timeline is saved first.
 
 ## Slack
 
