@@ -170,101 +170,41 @@ batch that has no such load is reported lost. NOTES.md has the finer rules.
 - Not every order is tried, so another order might have saved a batch that's reported lost.
 - A `batch` or `now` line without its `+1` may go unnoticed, so check those yourself.
 
-## What's proved, and what isn't
+## What's proved, and what's only tested
 
-**Proved,** for every schedule that it makes (the rules are in src/schedule_rules.stet):
-- Each batch that isn't done is either booked (given its times, deck and cart) or lost, exactly
-  once. Only a mixed or cooled batch can be lost.
-- A batch keeps its recorded mix and stay, or its recorded load, deck and cart. No other mix, stay
-  or load is before `now`, and no other mix is earlier than the plan asks.
-- At each load that's called for, the proof has run at least its minimum and at most that plus its
-  tolerance, counting the recorded minutes and the cooler's slower ones.
-- That load's deck is set to its temperature and isn't down. Neither its deck nor its cart has
-  another batch during the bake, whether that one's load is recorded or called for.
-- The cooler is never overfull, counting the batches that are in it already and aren't lost.
-- On the first try, batches choose in the order that their tolerances would run out, going by the
-  plan's mix times. The second has the mixed and cooled batches first, by when their tolerances
-  would run out from their recorded mixes. Each of up to ten more leaves the batches of one more mix
-  time, latest first, among the unmixed ones. The earliest try that loses fewest is kept.
-- In a try, each batch that isn't lost is loaded at its first chance: the first minute, from `now`
-  and after its proof, when those that chose before it have left a suitable deck and a cart for its
-  whole bake.
-- A batch is sent to the cooler only if its load is past its tolerance. Apart from slack, it stays
-  no longer than it needs.
-- A try pushes back a mix that isn't overdue, or loses a mixed batch, only if neither waiting nor a
-  stay in the cooler gets it to its first chance within tolerance. The stay has to begin from `now`
-  on, and needs a place that's free. A batch that's in the cooler already and has yet to choose
-  counts as keeping its place all day.
-- A try loses a cooled batch just when it would have overproofed by its first chance.
-- If a mix is pushed back or overdue, its proof ends just at its load.
-- The last turns change no other batch's times. They're taken in the order of choice, and a batch
-  that's saved by one has the soonest load that fits in what's left, and counts as choosing last.
-- No batch is lost if the decks, carts and cooler room that the others leave free could get it to
-  any load within tolerance, by waiting or by one stay that ends at the load. No more are lost than
-  in either of the first two orders.
-- Decks and carts are handed out once the times are settled. There's always one of each for a load,
-  and it gets the first suitable deck that's up, and the lowest cart, that no other batch has in
-  that minute.
-- Slack is given last, in the order that the batches chose. It only makes moves to the cooler
-  sooner, by at most the slack, and never a recorded one.
-- A move gets less than the whole slack only if one more minute would put it before the mix or
-  `now`, underproof the batch or overfill the cooler.
+A proved rule holds for every plan. A tested one has been tried on examples and generated days.
 
-None of this says that a lost batch couldn't have been saved by moving the others. Another order
-might have done it.
+**These rules are proved** of the times, decks and carts that the program chooses for a plan:
+- Each batch that isn't done gets one bake or is lost, and only mixed dough can be lost.
+- No load is called for underproofed or overproofed.
+- Each load has a cart, and a deck that's at the right temperature and isn't down. No other batch
+  has either of them during the bake.
+- The cooler is never overfull, leaving aside any lost batch that's still in it.
+- Recorded steps stand. No new step is before `now`, and no mix is earlier than you asked.
+- A batch is only sent to the cooler if it can't wait for its load, and its move comes sooner than
+  it has to by no more than the slack.
+- No batch is lost if the decks, carts and cooler room that the others leave free could get it to a
+  load, by waiting or by one stay in the cooler that ends at the load.
 
-Scheduling is also proved never to run forever. That it doesn't stop with an error instead, such as
-an overflow, is only tested. The proofs start from the plan as it was read.
+It's also proved that a batch takes its deck and cart together or not at all, and releases both
+before it's reported done.
 
-**Proved** of the tasks, which take each booked batch through its steps:
-- On a day that runs to its end, each booking has one task, which reports each of its steps once,
-  in its own batch's name, and none that the floor has recorded.
-- A task waits for the booked minute before each step up to its load, and for its dough's bake time
-  after the load before it lets go of its deck and cart. If the load is a recorded one whose bake
-  has ended, it waits for `now`.
-- A task asks only for the deck, the cart and the temperature that it was booked with.
-- A claim takes both or neither, in that batch's name, and only after it has found the deck free and
-  at that temperature, and the cart to be a cart and free. It's refused only if one of those isn't
-  so. Nothing else takes a deck or a cart, and they're only freed as a pair.
-- A task has taken its booked deck and cart, and not let go of them, when it reports the load. It
-  has freed both before it reports the unloading or that it's done, and claims nothing afterward.
-- The decks and carts start out free and as the plan gives them, and each remembers who took it.
+**Each load is also checked as the program runs.** It stops with an error rather than call for a
+load that's outside its tolerance, or that doesn't have its deck and cart.
 
-These are about what one task asks and is told. That no other task gets in its way is only tested.
+**These things are only tested:**
+- The plan is read correctly, and its mistakes are refused.
+- The printed timeline has every step, at the time that was chosen and in the right order, and its
+  summary is right.
+- The program reaches the end of the day without an error, and batches that run side by side never
+  get in each other's way.
+- Ties between batches are broken as described, and slack changes nothing but the times of the moves
+  and the proofs that follow them.
+- If the floor keeps to the morning's timeline, replanning gives the rest of it again. If it keeps
+  to a replanned one, replanning loses no more batches, apart from the rare cases above.
+- `--out` and `--minute` work as described.
 
-**Proved** of the timeline:
-- It goes by the same plan and bookings as the tasks, and has a line for each step that it's given,
-  with the time that the task reported and its batch's name. The journal, which keeps the reported
-  steps until they're printed, loses and repeats none.
-- A load names the booked deck, its temperature and the booked cart, and an unloading that deck and
-  cart. So they name what the task took.
-- The losses have one line for each lost batch, with `now` and that batch's name.
-
-**Checked as it runs:** at every load, the proof is timed again from the minutes recorded or
-reported for the mix, the move to the cooler and the load. The program stops with an error rather
-than report a load outside its tolerance, or without its deck and cart. It's proved that no load
-gets past those checks. That a real schedule never trips them is only tested.
-
-**Only tested:**
-- That the printed times are the booked ones, and that the day ends. Both rely on the bakery's clock
-  to wake each task at its minute.
-- That no other task gets in between finding a pair free and taking it. Simulations run the tasks in
-  many orders. They check at every step that no deck or cart has two batches and that no batch has
-  one without the other, and that each load and unloading line names what the batch held.
-- That a floor that keeps to the morning's timeline is given the rest of it again. Generated days
-  are replanned after each of their steps.
-- That a floor that keeps to a replanned timeline is told of no more losses when it replans again,
-  though the times may change. Generated days, whose doughs all have some tolerance, are followed up
-  to their first move to the cooler. It can still, rarely, lose a batch that the timeline saved: if
-  a last turn saved it, once a batch is in the cooler, after more than ten mixes, or after a mix in
-  the same minute as one that was already recorded.
-- That a whole schedule is the same with slack as without, apart from the times of its moves.
-  Generated days are booked both ways and compared.
-- That the plan's order breaks a tie between batches, and which of two batches that are loaded in
-  one minute gets the first deck and cart.
-- That every step and loss reaches the output, the order of the lines, how a time is written, the
-  rest of the wording (with the times after "pushed back to" and "until"), and the summary. The
-  whole output for generated plans, with and without records, is compared with a plain version's.
-- Reading the plan, and refusing a record that can't be true, such as two batches on one deck, or
-  a time that has lost its `+1`.
-- `--out` and `--minute`.
+The claims in the code say exactly what's proved, and go further than this list. For the schedule,
+start at `book_day` in src/schedule.stet, whose terms are in src/schedule_rules.stet. The claims on
+a batch's steps are in src/sequencer.stet and src/equipment.stet, and those on the printed lines are
+in src/timeline.stet. `stet prove --list-claims` lists them all.
