@@ -93,7 +93,8 @@ minutes from 0 to 1,000,000:
     cooler holds 1 slows 4 slack 5
 
 Each move then comes up to that much sooner. The batch stays until the same load, so it's a little
-less proofed. In the morning above, two lines change:
+less proofed. Nothing else changes, and a recorded `cooled` time stands. In the morning above, a
+slack of 5 changes two lines:
 
     05:00  baguette-2  move to the cooler until 05:25
     05:25  baguette-2  load deck top (240°) with cart 1 from the cooler, proofed 66 min
@@ -157,7 +158,7 @@ batch that has no such load is reported lost. NOTES.md has the finer rules.
 ## Limits to know about
 
 - The timeline doesn't say when a move got less than its slack, or that a load is at its last safe
-  minute. Slack doesn't help a batch that only waits, so a load that's a minute late can lose it.
+  minute. Slack gives no extra time to a batch that only waits.
 - A stay in the cooler ends at the load. So a move that's early can delay that load and lose another
   batch, and that happens more often with a large slack.
 - The program knows nothing of time zones or summer time. On a night when the clocks change, keep to
@@ -174,13 +175,15 @@ batch that has no such load is reported lost. NOTES.md has the finer rules.
 
 A proved rule holds for every plan. A tested one has been tried on examples and generated days.
 
-**These rules are proved** of the times, decks and carts that the program chooses for a plan:
+**These rules are proved** of the times, decks and carts that the program chooses, once it has read
+the plan:
 - Each batch that isn't done gets one bake or is lost, and only mixed dough can be lost.
 - No load is called for underproofed or overproofed.
-- Each load has a cart, and a deck that's at the right temperature and isn't down. No other batch
-  has either of them during the bake.
+- Each load that's called for has a cart, and a deck that's at the right temperature and isn't down.
+  No other batch has either of them during the bake.
 - The cooler is never overfull, leaving aside any lost batch that's still in it.
-- Recorded steps stand. No new step is before `now`, and no mix is earlier than you asked.
+- Recorded steps stand. No new mix, move or load is before `now`, and no mix is called for earlier
+  than you asked.
 - A batch is only sent to the cooler if it can't wait for its load, and its move comes sooner than
   it has to by no more than the slack.
 - No batch is lost if the decks, carts and cooler room that the others leave free could get it to a
